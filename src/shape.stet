@@ -1,0 +1,81 @@
+// The shape of the ball: a dodecahedron, with a paper unit along each of its 30 edges.
+import arrays
+
+pub const unit_count = 30
+
+// Units count from 0 in the code. The player's numbers for them count from 1.
+pub type Unit = Int where 0 <= it < unit_count
+
+pub fn number_of(unit: Unit) -> Int { unit + 1 }
+
+pub fn unit_numbered(number: Int) -> Unit? {
+  if 1 <= number <= unit_count { number - 1 } else { none }
+}
+
+// Corners 0 to 4 surround the front face, 5 to 14 lie on the rim, and 15 to 19 surround the back
+// face.
+pub type Corner = Int where 0 <= it < 20
+
+// The two corners that each unit joins.
+pub const ends: [(Corner, Corner); unit_count] = [
+  // around the front face
+  (0, 1),
+  (1, 2),
+  (2, 3),
+  (3, 4),
+  (4, 0),
+  // from there to the rim
+  (0, 5),
+  (1, 7),
+  (2, 9),
+  (3, 11),
+  (4, 13),
+  // along the rim
+  (5, 6),
+  (6, 7),
+  (7, 8),
+  (8, 9),
+  (9, 10),
+  (10, 11),
+  (11, 12),
+  (12, 13),
+  (13, 14),
+  (14, 5),
+  // from the rim to the back face
+  (6, 15),
+  (8, 16),
+  (10, 17),
+  (12, 18),
+  (14, 19),
+  // around the back face
+  (15, 16),
+  (16, 17),
+  (17, 18),
+  (18, 19),
+  (19, 15),
+]
+
+// Whether these are two different units that share a corner.
+pub fn meet(first: Unit, second: Unit) -> Bool {
+  (a, b) = ends[first]
+  (c, d) = ends[second]
+  first != second and (a == c or a == d or b == c or b == d)
+}
+
+// Each face has the numbers of its units, in order around it.
+pub table Face | numbers: [Int; 5] {
+  a            | [1, 2, 3, 4, 5]
+  b            | [1, 6, 11, 12, 7]
+  c            | [2, 7, 13, 14, 8]
+  d            | [3, 8, 15, 16, 9]
+  e            | [4, 9, 17, 18, 10]
+  f            | [5, 10, 19, 20, 6]
+  g            | [26, 21, 12, 13, 22]
+  h            | [27, 22, 14, 15, 23]
+  i            | [28, 23, 16, 17, 24]
+  j            | [29, 24, 18, 19, 25]
+  k            | [30, 25, 20, 11, 21]
+  l            | [26, 27, 28, 29, 30]
+}
+
+pub fn Face.units(self) -> [Unit; 5] { arrays.map(@numbers, number => Unit(number - 1)) }
