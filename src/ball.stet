@@ -1,0 +1,159 @@
+// A colored ball, and the one way to change it: swapping the two colors along a chain.
+import ./shape { Unit, meet, unit_count }
+
+pub table Color | letter: u8 {
+  red           | 'R'
+  green         | 'G'
+  blue          | 'B'
+  yellow        | 'Y'
+  purple        | 'P'
+}
+
+pub type Colors = [Color; unit_count]
+
+pub type Ball { pub readonly colors: Colors, pub readonly glued: [Bool; unit_count] }
+  claim has_distinct_corners(@colors)
+
+pub spec fn has_distinct_corners(colors: Colors) -> Bool {
+  every first: Unit, second: Unit {
+    if meet(first, second) { colors[first] != colors[second] }
+  }
+}
+
+// Returns none if two units of one color would meet at a corner.
+pub fn Ball.of(colors: Colors, glued: [Bool; unit_count]) -> Ball? {
+  claim (result is not none) == has_distinct_corners(colors)
+  claim if result is some(ball) { ball.colors == colors and ball.glued == glued }
+
+  for first in 0..unit_count {
+    for second in 0..unit_count {
+      if meet(first, second) and colors[first] == colors[second] { return none }
+    }
+  }
+
+  Ball { colors, glued }
+}
+
+// The player's move: a unit, and the color that it's to become.
+pub data Swap { unit: Unit, color: Color }
+
+pub type Refusal = same_color | glued(Unit)
+
+// Whether `unit` has one of the two colors that the swap exchanges.
+fn Ball.is_in_pair(self, swap: Swap, unit: Unit) -> Bool {
+  @colors[unit] == @colors[swap.unit] or @colors[unit] == swap.color
+}
+
+// Whether the units have the swap's two colors, and each is joined to the picked unit through
+// others that come before it.
+pub spec fn Ball.is_joined(self, swap: Swap, units: [Unit]) -> Bool {
+  units.size > 0
+    and units[0] == swap.unit
+    and (every unit in units { @is_in_pair(swap, unit) })
+    and every later in 1..units.size {
+      any earlier in 0..later { meet(units[earlier], units[later]) }
+    }
+}
+
+// Whether no unit of the swap's two colors touches these units without being one of them.
+pub spec fn Ball.is_whole(self, swap: Swap, units: [Unit]) -> Bool {
+  every member in units {
+    every other: Unit {
+      if meet(member, other) and @is_in_pair(swap, other) { units.has(other) }
+    }
+  }
+}
+
+// The units that the swap would change, starting with the picked one.
+pub fn Ball.chain(self, swap: Swap) -> List<Unit> {
+  claim @is_joined(swap, result)
+  claim @is_whole(swap, result)
+
+  var chain: List<Unit> = [swap.unit], done = 0
+  while done < chain.size {
+    invariant 0 <= done <= chain.size and @is_joined(swap, chain)
+    invariant every at in 0..done {
+      every other: Unit {
+        if meet(chain[at], other) and @is_in_pair(swap, other) { chain.has(other) }
+      }
+    }
+
+    member = chain[done]
+    for other in 0..unit_count {
+      invariant done < chain.size and chain[done] == member and @is_joined(swap, chain)
+      invariant every at in 0..done {
+        every seen: Unit {
+          if meet(chain[at], seen) and @is_in_pair(swap, seen) { chain.has(seen) }
+        }
+      }
+
+      invariant every seen in 0..other {
+        if meet(member, seen) and @is_in_pair(swap, seen) { chain.has(seen) }
+      }
+
+      if @is_in_pair(swap, other) and meet(member, other) and not chain.has(other) {
+        chain.push(other)
+      }
+    }
+
+    done += 1
+  }
+
+  chain
+}
+
+// Why the swap isn't legal, or none if it is.
+pub fn Ball.refusal(self, swap: Swap) -> Refusal? {
+  if swap.color == @colors[swap.unit] { return :same_color }
+  :glued(try @chain(swap).first_where(unit => @glued[unit]))
+}
+
+// The ball after the swap, or none if the swap isn't legal.
+pub fn Ball.after(self, swap: Swap) -> Ball? {
+  // A swap is refused only if it names the unit's own color, or if its chain has a glued unit.
+  claim (result is none)
+    == (swap.color == @colors[swap.unit] or any unit in @chain(swap) { @glued[unit] })
+
+  // The whole chain trades its two colors, and every other unit keeps its own.
+  claim if result is some(next) {
+    every unit: Unit {
+      if not @chain(swap).has(unit) {
+        next.colors[unit] == @colors[unit]
+      } else if @colors[unit] == swap.color {
+        next.colors[unit] == @colors[swap.unit]
+      } else {
+        next.colors[unit] == swap.color
+      }
+    }
+  }
+
+  claim if result is some(next) { next.keeps_glue_of(self) }
+
+  if @refusal(swap) is not none { return none }
+
+  var colors = @colors
+  chain = @chain(swap)
+  for at, unit in chain {
+    invariant every each_unit: Unit {
+      colors[each_unit]
+        == if not chain[..at].has(each_unit) {
+          @colors[each_unit]
+        } else if @colors[each_unit] == swap.color {
+          @colors[swap.unit]
+        } else {
+          swap.color
+        }
+    }
+
+    colors[unit] = if @colors[unit] == swap.color { @colors[swap.unit] } else { swap.color }
+  }
+
+  Ball { colors, glued: @glued }
+}
+
+// Whether the same units are glued as on the earlier ball, and they still have the same colors.
+pub spec fn Ball.keeps_glue_of(self, earlier: Ball) -> Bool {
+  @glued == earlier.glued and every unit: Unit {
+    if @glued[unit] { @colors[unit] == earlier.colors[unit] }
+  }
+}
