@@ -1,5 +1,5 @@
 // A colored ball, and the one way to change it: swapping the two colors along a chain.
-import ./shape { Unit, meet, unit_count }
+import ./shape { Face, Unit, meet, unit_count }
 
 pub table Color | letter: u8 {
   red           | 'R'
@@ -156,4 +156,34 @@ pub spec fn Ball.keeps_glue_of(self, earlier: Ball) -> Bool {
   @glued == earlier.glued and every unit: Unit {
     if @glued[unit] { @colors[unit] == earlier.colors[unit] }
   }
+}
+
+pub fn Ball.shows(self, face: Face, color: Color) -> Bool {
+  claim result == any unit in face.units() { @colors[unit] == color }
+
+  face.units().any(unit => @colors[unit] == color)
+}
+
+pub fn Ball.missing_colors(self, face: Face) -> List<Color> {
+  claim every color: Color { result.has(color) == not @shows(face, color) }
+
+  Color.all.filter(color => not @shows(face, color))
+}
+
+pub fn Ball.shows_all_colors(self, face: Face) -> Bool {
+  claim result == every color: Color { @shows(face, color) }
+
+  Color.all.all(color => @shows(face, color))
+}
+
+pub fn Ball.wrong_faces(self) -> List<Face> {
+  claim every face: Face { result.has(face) == not @shows_all_colors(face) }
+
+  Face.all.filter(face => not @shows_all_colors(face))
+}
+
+pub fn Ball.is_solved(self) -> Bool {
+  claim result == every face: Face { @shows_all_colors(face) }
+
+  Face.all.all(face => @shows_all_colors(face))
 }

@@ -61,3 +61,19 @@ test "a swap matches a slow model" (glued: [Unit; 3], earlier: List<Swap>, swap:
   ball = played(glued, earlier)
   expect ball.after(swap).map(next => next.colors) == modeled_swap(ball, swap)
 }
+
+test "changing one unit of a solved ball spoils the two faces beside it" {
+  expect solved_ball().is_solved()
+
+  ball = played([], [pick(1, :yellow)])
+  expect not ball.is_solved()
+  expect ball.wrong_faces() == [:a, :b]
+  expect ball.missing_colors(:a) == [:red]
+  expect ball.missing_colors(:c).is_empty()
+}
+
+test "a face is wrong exactly when it repeats a color" (swaps: List<Swap>) {
+  ball = played([], swaps)
+  expect ball.wrong_faces()
+    == Face.all.filter(face => Set.of(face.numbers.map(number => ball.colors[number - 1])).size < 5)
+}
