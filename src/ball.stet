@@ -55,44 +55,44 @@ pub spec fn Ball.is_joined(self, swap: Swap, units: [Unit]) -> Bool {
     }
 }
 
-// Whether no unit of the swap's two colors touches these units without being one of them.
-pub spec fn Ball.is_whole(self, swap: Swap, units: [Unit]) -> Bool {
-  every member in units {
-    every other: Unit {
-      if meet(member, other) and @is_in_pair(swap, other) { units.has(other) }
-    }
+// Whether the units include all that meet `member` and have one of the swap's two colors.
+spec fn Ball.has_links_of(self, swap: Swap, units: [Unit], member: Unit) -> Bool {
+  every other: Unit {
+    if meet(member, other) and @is_in_pair(swap, other) { units.has(other) }
   }
+}
+
+// Whether no unit of the swap's two colors meets these units without being one of them.
+pub spec fn Ball.is_whole(self, swap: Swap, units: [Unit]) -> Bool {
+  every member in units { @has_links_of(swap, units, member) }
 }
 
 // The units that the swap would change, starting with the picked one.
 pub fn Ball.chain(self, swap: Swap) -> List<Unit> {
-  claim @is_joined(swap, result)
-  claim @is_whole(swap, result)
+  claim terminates
+  claim never panics
+  claim @is_joined(swap, result) and @is_whole(swap, result)
+  claim result.all_distinct(unit => unit)
 
   var chain: List<Unit> = [swap.unit], done = 0
   while done < chain.size {
-    invariant 0 <= done <= chain.size and @is_joined(swap, chain)
-    invariant every at in 0..done {
-      every other: Unit {
-        if meet(chain[at], other) and @is_in_pair(swap, other) { chain.has(other) }
-      }
-    }
+    decreases unit_count - done
+    invariant 0 <= done <= chain.size <= unit_count
+    invariant @is_joined(swap, chain) and chain.all_distinct(unit => unit)
+    invariant every at in 0..done { @has_links_of(swap, chain, chain[at]) }
 
     member = chain[done]
     for other in 0..unit_count {
-      invariant done < chain.size and chain[done] == member and @is_joined(swap, chain)
-      invariant every at in 0..done {
-        every seen: Unit {
-          if meet(chain[at], seen) and @is_in_pair(swap, seen) { chain.has(seen) }
-        }
-      }
-
+      invariant done < chain.size <= unit_count and chain[done] == member
+      invariant @is_joined(swap, chain) and chain.all_distinct(unit => unit)
+      invariant every at in 0..done { @has_links_of(swap, chain, chain[at]) }
       invariant every seen in 0..other {
         if meet(member, seen) and @is_in_pair(swap, seen) { chain.has(seen) }
       }
 
       if @is_in_pair(swap, other) and meet(member, other) and not chain.has(other) {
         chain.push(other)
+        proof pigeonhole_in_range(chain, unit => unit, 0, unit_count)
       }
     }
 
@@ -156,6 +156,36 @@ pub spec fn Ball.keeps_glue_of(self, earlier: Ball) -> Bool {
   @glued == earlier.glued and every unit: Unit {
     if @glued[unit] { @colors[unit] == earlier.colors[unit] }
   }
+}
+
+// The swap that takes this one back, once it's been made.
+pub fn Ball.reverse_of(self, swap: Swap) -> Swap {
+  Swap { unit: swap.unit, color: @colors[swap.unit] }
+}
+
+pub proof fn Ball.swap_is_reversible(self, swap: Swap) {
+  claim if @after(swap) is some(next) { next.after(@reverse_of(swap)) == self }
+
+  if @after(swap) is some(next) {
+    back = @reverse_of(swap)
+    there = @chain(swap)
+    again = next.chain(back)
+
+    // The same units have the two colors before and after, so both swaps find the same chain.
+    prove every unit: Unit { next.is_in_pair(back, unit) == @is_in_pair(swap, unit) }
+    prove @is_joined(swap, again) and @is_whole(swap, again)
+    @whole_covers_joined(swap, there, again, again.size)
+    @whole_covers_joined(swap, again, there, there.size)
+    prove every unit: Unit { there.has(unit) == again.has(unit) }
+  }
+}
+
+proof fn Ball.whole_covers_joined(self, swap: Swap, whole: [Unit], joined: [Unit], count: Int) {
+  require @is_whole(swap, whole) and whole.has(swap.unit)
+  require @is_joined(swap, joined) and 0 <= count <= joined.size
+  claim every at in 0..count { whole.has(joined[at]) }
+
+  if count > 0 { @whole_covers_joined(swap, whole, joined, count - 1) }
 }
 
 pub fn Ball.shows(self, face: Face, color: Color) -> Bool {

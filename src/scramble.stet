@@ -1,0 +1,56 @@
+// A ball together with the reason why it can be solved: the legal swaps that led to it from a
+// solved one.
+import ./ball { Ball, Swap }
+
+// One swap away from the solved ball, and the swap that takes it back.
+data Step { ball: Ball, forward: Swap, back: Swap }
+
+pub type Scramble { pub readonly solved: Ball, steps: List<Step> }
+  claim @solved.is_solved()
+  claim every at in 0..@steps.size {
+    ball_at(@solved, @steps, at).after(@steps[at].forward) == @steps[at].ball
+  }
+  claim every at in 0..@steps.size {
+    @steps[at].ball.after(@steps[at].back) == ball_at(@solved, @steps, at)
+  }
+
+// The ball after the first `count` steps.
+fn ball_at(solved: Ball, steps: [Step], count: Size) -> Ball {
+  require count <= steps.size
+
+  if count == 0 { solved } else { steps[count - 1].ball }
+}
+
+pub fn Scramble.new(solved: Ball) -> Scramble {
+  require solved.is_solved()
+  claim result.ball() == solved and result.size() == 0
+
+  Scramble { solved, steps: [] }
+}
+
+pub fn Scramble.ball(self) -> Ball { ball_at(@solved, @steps, @steps.size) }
+
+// The number of swaps that lead back to the solved ball.
+pub fn Scramble.size(self) -> Size { @steps.size }
+
+// The first of the swaps that lead back, or none if there are none left.
+pub fn Scramble.way_back(self) -> Swap? { @steps.last()?.back }
+
+// Makes the swap, or returns false if it isn't legal. One that takes back the latest swap shortens
+// the way back.
+pub fn Scramble.swap(edit self, swap: Swap) -> Bool {
+  claim result == ((old self).ball().after(swap) is not none)
+  claim @ball() == ((old self).ball().after(swap) else (old self).ball())
+  claim if (old self).way_back() == swap { result and @size() == (old self).size() - 1 }
+
+  before = @ball()
+  ball = before.after(swap) else return false
+  if @steps.size > 0 and ball == ball_at(@solved, @steps, @steps.size - 1) {
+    _ = @steps.pop()
+  } else {
+    proof before.swap_is_reversible(swap)
+    @steps.push(Step { ball, forward: swap, back: before.reverse_of(swap) })
+  }
+
+  true
+}
