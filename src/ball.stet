@@ -108,6 +108,13 @@ pub fn Ball.refusal(self, swap: Swap) -> Refusal? {
   :glued(try @chain(swap).first_where(unit => @glued[unit]))
 }
 
+// Every legal swap. A chain appears once for each of its units.
+pub fn Ball.legal_swaps(self) -> List<Swap> {
+  shape.all_units
+    .flat_map(unit => Color.all.map(color => Swap { unit, color }))
+    .filter(swap => @refusal(swap) is none)
+}
+
 // The ball after the swap, or none if the swap isn't legal.
 pub fn Ball.after(self, swap: Swap) -> Ball? {
   // A swap is refused only if it names the unit's own color, or if its chain has a glued unit.

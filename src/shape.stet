@@ -6,6 +6,8 @@ pub const unit_count = 30
 // Units count from 0 in the code. The player's numbers for them count from 1.
 pub type Unit = Int where 0 <= it < unit_count
 
+pub const all_units: List<Unit> = List.filled_by(unit_count, index => Unit(index))
+
 pub fn number_of(unit: Unit) -> Int { unit + 1 }
 
 pub fn unit_numbered(number: Int) -> Unit? {

@@ -1,13 +1,11 @@
-fn all_units() -> List<Unit> { List.filled_by(unit_count, index => Unit(index)) }
-
 test "three units meet at each corner" {
   corner = each(0..20)
   expect ends.count(((a, b)) => a == corner or b == corner) == 3
 }
 
 test "each unit meets four others, and borders two faces" {
-  unit = each(all_units())
-  expect all_units().count(other => meet(unit, other)) == 4
+  unit = each(all_units)
+  expect all_units.count(other => meet(unit, other)) == 4
   expect Face.all.count(face => face.units().has(unit)) == 2
 }
 
@@ -20,15 +18,15 @@ test "each face is a ring of five units" {
 }
 
 test "two units that meet share exactly one face" {
-  for first in all_units() {
-    for second in all_units().filter(other => meet(first, other)) {
+  for first in all_units {
+    for second in all_units.filter(other => meet(first, other)) {
       expect Face.all.count(face => face.units().has(first) and face.units().has(second)) == 1
     }
   }
 }
 
 test "the player's numbers run from 1 to 30" {
-  unit = each(all_units())
+  unit = each(all_units)
   expect unit_numbered(number_of(unit)) == unit
   expect unit_numbered(1) == 0
   expect unit_numbered(0) is none

@@ -1,0 +1,20 @@
+test "a dealt ball is wrong, has its level's glue, and its way back solves it" (
+  level: Level,
+  number: Size,
+) {
+  var scramble = deal(level, number)
+  expect not scramble.ball().is_solved()
+  expect scramble.ball().glued.count(is_glued => is_glued) == level.glued_units
+
+  for _ in 0..level.swaps {
+    swap = scramble.way_back() else panic("the way back is too short")
+    expect scramble.swap(swap)
+  }
+
+  expect scramble.ball().is_solved()
+}
+
+test "a number always gives the same ball, and other numbers give other balls" {
+  expect deal(:easy, 7).ball() == deal(:easy, 7).ball()
+  expect Set.of(List.filled_by(20, number => deal(:easy, number).ball().colors)).size == 20
+}
