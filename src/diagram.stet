@@ -1,0 +1,36 @@
+// Draws a ball as a flattened diagram, by filling in the layout's cells.
+import ./ball { Ball }
+import ./layout { Cell }
+import ./shape { Face }
+
+pub fn draw(ball: Ball) -> List<Text> {
+  paint(layout.cells, ball).chunks(layout.width).map(row => copy row.utf8_lossy().trim_end())
+}
+
+fn paint(cells: [Cell], ball: Ball) -> List<u8> {
+  // Every place that shows a unit shows that unit's color, so two places can't disagree.
+  claim result.size == cells.size
+  claim every at, cell in cells {
+    if cell is :letter(unit) { result[at] == ball.colors[unit].letter }
+  }
+
+  cells.map(cell => character(cell, ball))
+}
+
+fn character(cell: Cell, ball: Ball) -> u8 {
+  match cell {
+    :fixed(byte) | :stroke(_, byte) | :digit(_, byte) => byte
+    :letter(unit) => ball.colors[unit].letter
+    :beside_label(unit, :left, _) if ball.glued[unit] => '['
+    :beside_label(unit, :right, _) if ball.glued[unit] => ']'
+    :beside_label(_, _, byte) => byte
+    :caption(face, column) => caption(ball, face).pad_end(layout.caption_width)[column]
+  }
+}
+
+// Says which colors the face lacks, as in "no RG". It always fits, since a ring of five units whose
+// neighbors differ has at least three colors.
+fn caption(ball: Ball, face: Face) -> Text {
+  letters = ball.missing_colors(face).map(color => "{Char(color.letter)}").join("")
+  if letters.is_empty() { "" } else { "no {letters}" }
+}

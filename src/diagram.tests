@@ -1,0 +1,49 @@
+import ./ball { Swap }
+import ./helpers { pick, played }
+import ./shape { Unit }
+
+test "a ball with glued units and two wrong faces" {
+  expect draw(played([3, 12], [pick(1, :yellow)])).join("\n") == """
+    front   o----20B---o---11Y----o         back    o----11Y---o---20B----o
+           /           |           \\               / \\                   / \\
+          /    (f)     6G    (b)    \\             /   \\       (k)       /   \\
+        19Y            |    no R    12P         12P   21R             25G   19Y
+        /            ..o..            \\         /       \\             /       \\
+       /         .-5P     '1Y.         \\       /         \\           /         \\
+      o--10R--o''             ''o---7B--o     o   (g)     o---30P---o     (j)   o
+      |        \\      (a)      /        |     |          /           \\          |
+     18P       [4Y]  no R     2G      [13Y] [13Y]      26G    (l)    29B       18P
+      |   (e)    \\           /    (c)   |     |        /               \\        |
+      o           o----3B---o           o     o--22B--o..             ..o--24R--o
+       \\         /           \\         /       \\         '27R     28Y'         /
+        \\       /             \\       /         \\            ''o''            /
+        17B    9G     (d)      8R   14P         14P    (h)     |     (i)    17B
+          \\   /                 \\   /             \\           23G           /
+           \\ /                   \\ /               \\           |           /
+            o----16P---o---15Y----o                 o----15Y---o---16P----o
+    """
+}
+
+// Reads labels such as 12R back from the printed text.
+fn labels_in(rows: [Text]) -> List<Text> {
+  rows
+    .flat_map(row => row.split_in(not_in_label).map(word => copy word))
+    .filter(word => not word.is_empty() and word[0].is_digit())
+}
+
+const not_in_label = ascii_set_where(byte => byte is not '0'..='9' | 'A'..='Z')
+
+test "every label shows its unit's color, and the rim's appear twice" (
+  glued: [Unit; 4],
+  swaps: List<Swap>,
+) {
+  ball = played(glued, swaps)
+  var expected = List<Text>()
+  for number in 1..=30 {
+    label = "{number}{Char(ball.colors[number - 1].letter)}"
+    expected.push(label)
+    if 11 <= number <= 20 { expected.push(label) }
+  }
+
+  expect labels_in(draw(ball)).sorted() == expected.sorted()
+}
