@@ -1,0 +1,30 @@
+import ./helpers { pick }
+
+test "a swap can be written in several ways" {
+  line = each("12 red", "12 r", "12r", "12R", "  swap  12   RED ", "swap 12r", "12\tr")
+  expect parse(line) == :swap(pick(12, :red))
+}
+
+test "each color goes by its name, and by its letter in the diagram" {
+  color = each(Color.all)
+  expect parse("30 {color.name}") == :swap(pick(30, color))
+  expect parse("1{Char(color.letter)}") == :swap(pick(1, color))
+}
+
+test "a unit has to be on the ball" {
+  line = each("0 red", "31 red", "swap", "swap red", "swap -1 red", "99999999999999999999 red")
+  expect parse(line) fails :bad_unit
+}
+
+test "a swap needs exactly one color" {
+  expect parse(each("12", "12 pink", "12 red blue", "1 2 red", "12é")) fails :bad_color
+}
+
+expect parse("") == :show
+expect parse("Quit") == :quit
+expect parse("fold") fails :unknown_command
+expect parse("faces please") fails :unknown_command
+
+test "no line makes the parser panic" (line: Text) {
+  _ = parse(line) catch _ { return }
+}

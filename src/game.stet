@@ -1,0 +1,38 @@
+// One puzzle as it's being played.
+import ./ball { Ball, Swap }
+import ./dealing { Level }
+import ./scramble { Scramble }
+
+pub type Game {
+  pub readonly level: Level,
+  pub readonly number: Size,
+  dealt: Scramble,
+  current: Scramble,
+  reversals: List<Swap> = [],  // for each of the player's swaps, the one that takes it back
+}
+  // However the game goes, the glued units keep the colors that they were dealt with.
+  claim @current.ball().keeps_glue_of(@dealt.ball())
+
+pub fn Game.new(level: Level, number: Size) -> Game {
+  claim not result.ball().is_solved() and result.swap_count() == 0
+
+  dealt = dealing.deal(level, number)
+  Game { level, number, dealt, current: dealt }
+}
+
+pub fn Game.ball(self) -> Ball { @current.ball() }
+
+pub fn Game.swap_count(self) -> Size { @reversals.size }
+
+pub fn Game.swap(edit self, swap: Swap) {
+  claim if (old self).ball().after(swap) is some(next) {
+    succeeds and @ball() == next and @swap_count() == (old self).swap_count() + 1
+  } else {
+    fails and identical(self, old self)
+  }
+
+  before = @ball()
+  if before.refusal(swap) is some(refusal) { fail refusal }
+  _ = @current.swap(swap)
+  @reversals.push(before.reverse_of(swap))
+}
