@@ -10,6 +10,9 @@ pub table Level | swaps: Size | glued_units: Size {
   hard          | 8           | 7
 }
 
+// A number for a ball that the player didn't choose. It's short, so that it's easy to type again.
+pub fn random_number() -> Size { 1 + Random.below(99_999) }
+
 pub fn deal(level: Level, number: Size) -> Scramble {
   claim not result.ball().is_solved() and result.size() == level.swaps
 

@@ -1,0 +1,67 @@
+// These tests run the real main on a simulated machine.
+import server/scenarios { run_command }
+
+fn with_tool(scene: fn()) { scenarios.run(main, autostart: false, scene) }
+
+// What the game prints for these lines of input, after its greeting.
+fn answers(input: Str, arguments: Str = "--ball 1") -> Text {
+  greeting = run_command(arguments).stdout
+  outcome = run_command(arguments, input: input)
+  expect outcome.exit_code == 0 and outcome.stderr == ""
+  copy (outcome.stdout.strip_prefix(greeting) else panic("the greeting comes first"))
+}
+
+test "the greeting shows the ball and its wrong faces" with scenarios {
+  with_tool(() => {
+    greeting = run_command("--ball 1").stdout
+    expect greeting.contains("[19G]  no R")
+    expect greeting.contains("Faces still wrong: f, g, k and l.\nBall 1, easy. Swaps: 0.")
+    expect run_command("--level hard").stdout.contains(", hard. Swaps: 0.")
+  })
+}
+
+test "a swap is drawn, described and counted" with scenarios {
+  with_tool(() => {
+    output = answers("1 red\n")
+    expect output.contains("'1R.")
+    expect output.contains(
+      "Swapped purple and red along 1P.\nFaces still wrong: a, b, f, g, k and l."
+    )
+    expect output.contains("Swaps: 1.")
+  })
+}
+
+test "a refused swap or a mistake gets one line, and the game goes on" with scenarios {
+  with_tool(() => {
+    expect answers("7y\n12r\n1p\n31r\nfold\n") == """
+      Unit 12 is glued, so the chain 12Y-7B can't swap.
+      Unit 12 is glued.
+      Unit 1 is already purple.
+      Pick a unit by its number, from 1 to 30.
+      That isn't a command. Type help to see them all.
+
+      """
+  })
+}
+
+test "faces lists the wrong faces in full" with scenarios {
+  with_tool(() => {
+    expect answers("faces") == """
+      (f)  5Y 10P 19G 20B  6G  lacks red; repeats green
+      (g) 26G 21P 12Y 13P 22B  lacks red; repeats purple
+      (k) 30R 25Y 20B 11R 21P  lacks green; repeats red
+      (l) 26G 27Y 28R 29B 30R  lacks purple; repeats red
+
+      """
+  })
+}
+
+test "nothing is read after quit" with scenarios {
+  with_tool(() => { expect answers("quit\n1r\n") == "Goodbye.\n" })
+}
+
+test "a bad option exits with 2" with scenarios {
+  with_tool(() => {
+    expect run_command(each("--level brutal", "--ball -1", "--ball x")).exit_code == 2
+  })
+}

@@ -1,0 +1,74 @@
+// Answers each of the player's commands with the lines to print.
+import ./ball { Swap }
+import ./commands { Command }
+import ./diagram
+import ./game { Game }
+import ./wording
+
+pub type Session { game: Game, pub readonly has_ended: Bool = false }
+
+const help = """
+  Make every face show all five colors: Red, Green, Blue, Yellow and Purple.
+
+  Pick a unit and a second color. The chain through that unit runs from corner
+  to corner for as long as those two colors alternate, and all of it swaps.
+  A glued unit, shown as [12R], never changes, so its chains can't swap.
+  Units 11 to 20 lie on the rim, and appear in both halves of the diagram.
+
+    12 red, or 12r    swap the chain through unit 12, so that 12 becomes red
+    faces             list what each wrong face lacks and repeats
+    show              draw the ball again (an empty line does too)
+    help, quit
+  """
+
+pub fn Session.new(take game: Game) -> Session { Session { game } }
+
+pub fn Session.greeting(self) -> Text {
+  @board("Make every face show all five colors. Type a unit and a color, or help.")
+}
+
+pub fn Session.answer(edit self, line: Str) -> Text {
+  command = commands.parse(line) catch mistake { return mistake.message }
+  @run(command)
+}
+
+fn Session.run(edit self, command: Command) -> Text {
+  match command {
+    :swap(swap) => @swap(swap)
+    :show => @board("")
+    :faces => @faces()
+    :help => help
+    :quit => {
+      @has_ended = true
+      "Goodbye."
+    }
+  }
+}
+
+fn Session.swap(edit self, swap: Swap) -> Text {
+  before = @game.ball()
+  @game.swap(swap) catch reason { return wording.refusal(before, swap, reason) }
+  first = before.colors[swap.unit]
+  @board("Swapped {first.name} and {swap.color.name} along {wording.chain(before, swap)}.")
+}
+
+fn Session.faces(self) -> Text {
+  ball = @game.ball()
+  if ball.is_solved() { return "Every face shows all five colors." }
+  ball.wrong_faces().map(face => wording.face_fault(ball, face)).join("\n")
+}
+
+// The diagram, with the news and the state of the game below it, where the player is typing.
+fn Session.board(self, news: Str) -> Text {
+  var lines: List<Text> = [""] + diagram.draw(@game.ball()) + [""]
+  if not news.is_empty() { lines.push(news) }
+  lines.push(@verdict())
+  lines.push("Ball {@game.number}, {@game.level.name}. Swaps: {@game.swap_count()}.")
+  lines.join("\n")
+}
+
+fn Session.verdict(self) -> Text {
+  ball = @game.ball()
+  if ball.is_solved() { return "Solved! Every face shows all five colors." }
+  "Faces still wrong: {wording.face_names(ball.wrong_faces())}."
+}

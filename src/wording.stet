@@ -1,0 +1,49 @@
+// The sentences that describe chains and faces to the player.
+import ./ball { Ball, Color, Refusal, Swap }
+import ./shape { Face, Unit, meet, number_of }
+
+// Joins words as in "a, b and c".
+fn listed(words: [Text]) -> Text {
+  if words.size < 2 { return words.join("") }
+  "{words[..words.size - 1].join(", ")} and {words[words.size - 1]}"
+}
+
+fn label(ball: Ball, unit: Unit) -> Text { "{number_of(unit)}{Char(ball.colors[unit].letter)}" }
+
+// The swap's chain from one end to the other, as in "6G-1R-2G-8R".
+pub fn chain(ball: Ball, swap: Swap) -> Text {
+  members = ball.chain(swap)
+
+  // A chain is found outward from the picked unit, so its last member is an end, if it has ends.
+  var tip = members[members.size - 1]
+  var path: List<Unit> = [tip]
+  while members.first_where(unit => meet(tip, unit) and not path.has(unit)) is some(next) {
+    path.push(next)
+    tip = next
+  }
+
+  labels = path.map(unit => label(ball, unit)).join("-")
+  if path.size > 2 and meet(path[0], tip) { "{labels} (a loop)" } else { labels }
+}
+
+pub fn refusal(ball: Ball, swap: Swap, reason: Refusal) -> Text {
+  match reason {
+    :same_color => "Unit {number_of(swap.unit)} is already {swap.color.name}."
+    :glued(unit) if unit == swap.unit => "Unit {number_of(unit)} is glued."
+    :glued(unit) => "Unit {number_of(unit)} is glued, so the chain {chain(ball, swap)} can't swap."
+  }
+}
+
+// Names faces as in "a, c and k".
+pub fn face_names(faces: [Face]) -> Text { listed(faces.map(face => copy face.name)) }
+
+// Says what's wrong with a face, as in "(a) 1Y 2G 3B 4Y 5P  lacks red; repeats yellow".
+pub fn face_fault(ball: Ball, face: Face) -> Text {
+  units = face.units()
+  lacking = ball.missing_colors(face).map(color => copy color.name)
+  repeated = Color.all
+    .filter(color => units.count(unit => ball.colors[unit] == color) > 1)
+    .map(color => copy color.name)
+  labels = units.map(unit => label(ball, unit).pad_start(3)).join(" ")
+  "({face.name}) {labels}  lacks {listed(lacking)}; repeats {listed(repeated)}"
+}

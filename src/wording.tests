@@ -1,0 +1,23 @@
+import ./helpers { pick, played, solved_ball }
+
+expect chain(solved_ball(), pick(1, :yellow)) == "1R"
+expect chain(solved_ball(), pick(1, :green)) == "8R-2G-1R-6G"
+
+expect face_fault(played([], [pick(1, :yellow)]), :a)
+  == "(a)  1Y  2G  3B  4Y  5P  lacks red; repeats yellow"
+
+test "each refusal says why" {
+  ball = solved_ball([6])
+  expect refusal(ball, pick(1, :red), :same_color) == "Unit 1 is already red."
+  expect refusal(ball, pick(6, :red), :glued(5)) == "Unit 6 is glued."
+  expect refusal(ball, pick(1, :green), :glued(5))
+    == "Unit 6 is glued, so the chain 8R-2G-1R-6G can't swap."
+}
+
+test "a chain's description has each of its units once" (earlier: List<Swap>) {
+  ball = played([], earlier)
+  for swap in ball.legal_swaps() {
+    labels = chain(ball, swap).trim_suffix(" (a loop)").split('-').map(word => copy word)
+    expect labels.sorted() == ball.chain(swap).map(unit => label(ball, unit)).sorted()
+  }
+}

@@ -1,0 +1,23 @@
+#!/bin/sh
+# Plays the built program, $PROGRAM, through pipes. It runs in an empty folder.
+set -eu
+
+expect_text() {
+  grep -qF -- "$1" out || { echo "expected '$1', but got: $(tail -n 25 out)"; exit 1; }
+}
+
+# Each answer arrives before the next line is typed.
+mkfifo keys screen
+"$PROGRAM" --ball 1 < keys > screen &
+exec 3> keys 4< screen
+echo '12 red' >&3
+timeout 20 grep -q 'Unit 12 is glued' <&4
+exec 3>&-
+wait $!
+
+# Bytes that aren't text, and a line of 10 MB, are only mistakes.
+{ printf '\377\033\000\n'; head -c 10000000 /dev/zero | tr '\0' 7; printf '\n1r\r\n'; } |
+  "$PROGRAM" --ball 1 > out
+expect_text "That isn't a command."
+expect_text 'Pick a unit by its number'
+expect_text 'Swapped purple and red along 1P.'
