@@ -2,7 +2,7 @@
 import ./ball { Color, Swap }
 import ./shape { Unit }
 
-pub type Command = swap(Swap) | show | faces | help | quit
+pub type Command = swap(Swap) | preview(Swap) | preview_all(Unit) | show | faces | help | quit
 
 pub table Mistake | message: Str {
   unknown_command | "That isn't a command. Type help to see them all."
@@ -19,6 +19,10 @@ pub fn parse(line: Str) -> Command {
     ["help"] | ["?"] => :help
     ["quit"] | ["q"] | ["exit"] => :quit
     ["swap", ..] => :swap(parse_swap(words[1..]))
+    ["preview", ..] | ["p", ..] => match parse_pick(words[1..]) {
+      (unit, some(color)) => :preview(Swap { unit, color })
+      (unit, none) => :preview_all(unit)
+    }
     [first, ..] if first[0].is_digit() => :swap(parse_swap(words))
     else => fail Mistake.unknown_command
   }

@@ -20,6 +20,10 @@ test "a swap needs exactly one color" {
   expect parse(each("12", "12 pink", "12 red blue", "1 2 red", "12é")) fails :bad_color
 }
 
+expect parse("preview 3 blue") == :preview(pick(3, :blue))
+expect parse("p 3p") == :preview(pick(3, :purple))
+expect parse("p 3") == :preview_all(2)
+expect parse("preview") fails :bad_unit
 expect parse("") == :show
 expect parse("Quit") == :quit
 expect parse("fold") fails :unknown_command

@@ -47,3 +47,13 @@ test "every label shows its unit's color, and the rim's appear twice" (
 
   expect labels_in(draw(ball)).sorted() == expected.sorted()
 }
+
+test "a marked unit is marked everywhere that it's shown, and no other is" {
+  marked = each(shape.all_units)
+  picture = draw(played([], []), [marked]).join("\n")
+  for unit in shape.all_units {
+    label = "{unit + 1}{Char(helpers.solved_letters[unit])}"
+    times_shown = if 10 <= unit < 20 { 2 } else { 1 }
+    expect picture.count("#{label}#") == if unit == marked { times_shown } else { 0 }
+  }
+}

@@ -65,3 +65,26 @@ test "a bad option exits with 2" with scenarios {
     expect run_command(each("--level brutal", "--ball -1", "--ball x")).exit_code == 2
   })
 }
+
+test "a preview marks the chain that the swap then changes, and changes nothing itself"
+    with scenarios {
+  with_tool(() => {
+    preview = answers("preview 6 red\n")
+    expect preview.contains("#6G#") and preview.contains("#11R#")
+    expect preview.contains("The chain 11R-6G would fix f and k.")
+    expect answers("preview 6 red\nshow\n") == preview + answers("show\n")
+    expect answers("6 red\n").contains("along 11R-6G.")
+  })
+}
+
+test "a preview of a unit lists its four chains" with scenarios {
+  with_tool(() => {
+    expect answers("p 7") == """
+         red: The chain 7B would spoil b and c.
+       green: The chain 2G-7B would spoil a and b.
+      yellow: Unit 12 is glued, so the chain 12Y-7B can't swap.
+      purple: The chain 22B-13P-7B-1P would spoil a and h.
+
+      """
+  })
+}

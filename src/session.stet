@@ -1,8 +1,9 @@
 // Answers each of the player's commands with the lines to print.
-import ./ball { Swap }
+import ./ball { Color, Swap }
 import ./commands { Command }
 import ./diagram
 import ./game { Game }
+import ./shape { Unit }
 import ./wording
 
 pub type Session { game: Game, pub readonly has_ended: Bool = false }
@@ -16,6 +17,8 @@ const help = """
   Units 11 to 20 lie on the rim, and appear in both halves of the diagram.
 
     12 red, or 12r    swap the chain through unit 12, so that 12 becomes red
+    preview 12 red    mark that chain with #, and say what it would do (p 12r)
+    preview 12        list all four chains through unit 12
     faces             list what each wrong face lacks and repeats
     show              draw the ball again (an empty line does too)
     help, quit
@@ -35,6 +38,8 @@ pub fn Session.answer(edit self, line: Str) -> Text {
 fn Session.run(edit self, command: Command) -> Text {
   match command {
     :swap(swap) => @swap(swap)
+    :preview(swap) => @preview(swap)
+    :preview_all(unit) => @preview_all(unit)
     :show => @board("")
     :faces => @faces()
     :help => help
@@ -52,6 +57,20 @@ fn Session.swap(edit self, swap: Swap) -> Text {
   @board("Swapped {first.name} and {swap.color.name} along {wording.chain(before, swap)}.")
 }
 
+fn Session.preview(self, swap: Swap) -> Text {
+  ball = @game.ball()
+  news = wording.preview(ball, swap)
+  if ball.refusal(swap) == :same_color { news } else { @board(news, marked: ball.chain(swap)) }
+}
+
+fn Session.preview_all(self, unit: Unit) -> Text {
+  ball = @game.ball()
+  Color.all
+    .filter(color => color != ball.colors[unit])
+    .map(color => "{color.name.pad_start(6)}: {wording.preview(ball, Swap { unit, color })}")
+    .join("\n")
+}
+
 fn Session.faces(self) -> Text {
   ball = @game.ball()
   if ball.is_solved() { return "Every face shows all five colors." }
@@ -59,8 +78,8 @@ fn Session.faces(self) -> Text {
 }
 
 // The diagram, with the news and the state of the game below it, where the player is typing.
-fn Session.board(self, news: Str) -> Text {
-  var lines: List<Text> = [""] + diagram.draw(@game.ball()) + [""]
+fn Session.board(self, news: Str, marked: [Unit] = []) -> Text {
+  var lines: List<Text> = [""] + diagram.draw(@game.ball(), marked) + [""]
   if not news.is_empty() { lines.push(news) }
   lines.push(@verdict())
   lines.push("Ball {@game.number}, {@game.level.name}. Swaps: {@game.swap_count()}.")

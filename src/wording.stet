@@ -34,6 +34,27 @@ pub fn refusal(ball: Ball, swap: Swap, reason: Refusal) -> Text {
   }
 }
 
+// Says what a swap would do, as in "would fix a and b, but spoil k".
+fn outcome(ball: Ball, after: Ball) -> Text {
+  if after.is_solved() { return "would solve the ball" }
+
+  fixed = ball.wrong_faces().filter(face => after.shows_all_colors(face))
+  spoiled = after.wrong_faces().filter(face => ball.shows_all_colors(face))
+  match (fixed.is_empty(), spoiled.is_empty()) {
+    (true, true) => "would leave the same faces wrong"
+    (false, true) => "would fix {face_names(fixed)}"
+    (true, false) => "would spoil {face_names(spoiled)}"
+    (false, false) => "would fix {face_names(fixed)}, but spoil {face_names(spoiled)}"
+  }
+}
+
+// Describes the swap without making it.
+pub fn preview(ball: Ball, swap: Swap) -> Text {
+  if ball.refusal(swap) is some(reason) { return refusal(ball, swap, reason) }
+  after = ball.after(swap) else panic("a swap that isn't refused is legal")
+  "The chain {chain(ball, swap)} {outcome(ball, after)}."
+}
+
 // Names faces as in "a, c and k".
 pub fn face_names(faces: [Face]) -> Text { listed(faces.map(face => copy face.name)) }
 

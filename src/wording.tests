@@ -21,3 +21,9 @@ test "a chain's description has each of its units once" (earlier: List<Swap>) {
     expect labels.sorted() == ball.chain(swap).map(unit => label(ball, unit)).sorted()
   }
 }
+
+test "a preview says which faces the swap would fix and spoil" {
+  ball = played([], [pick(1, :yellow)])
+  expect preview(ball, pick(1, :red)) == "The chain 1Y would solve the ball."
+  expect preview(solved_ball(), pick(1, :yellow)) == "The chain 1R would spoil a and b."
+}
