@@ -1,13 +1,25 @@
 // Reads one line of the player's input.
 import ./ball { Color, Swap }
+import ./dealing { Level }
 import ./shape { Unit }
 
-pub type Command = swap(Swap) | preview(Swap) | preview_all(Unit) | show | faces | help | quit
+pub type Command =
+  | swap(Swap)
+  | preview(Swap)
+  | preview_all(Unit)
+  | undo
+  | restart
+  | new(Level?, Size?)
+  | show
+  | faces
+  | help
+  | quit
 
 pub table Mistake | message: Str {
   unknown_command | "That isn't a command. Type help to see them all."
   bad_unit        | "Pick a unit by its number, from 1 to 30."
   bad_color       | "Name one color after the unit: red, green, blue, yellow or purple, or its letter."
+  bad_new         | "After new, you can name a level (easy, medium or hard) and a ball's number."
 }
 
 pub fn parse(line: Str) -> Command {
@@ -15,6 +27,9 @@ pub fn parse(line: Str) -> Command {
   words = lowered.words().list()
   match words {
     [] | ["show"] => :show
+    ["undo"] | ["u"] => :undo
+    ["restart"] => :restart
+    ["new", ..] => parse_new(words[1..])
     ["faces"] => :faces
     ["help"] | ["?"] => :help
     ["quit"] | ["q"] | ["exit"] => :quit
@@ -26,6 +41,22 @@ pub fn parse(line: Str) -> Command {
     [first, ..] if first[0].is_digit() => :swap(parse_swap(words))
     else => fail Mistake.unknown_command
   }
+}
+
+// Reads a level and a ball's number, in either order. Both are optional.
+fn parse_new(words: [Str]) -> Command {
+  var level: Level? = none, number: Size? = none
+  for word in words {
+    if level is none and Level.from_name(word) is some(named) {
+      level = named
+    } else if number is none and word.to_int() is some(value) {
+      number = Size.of(value) else fail Mistake.bad_new
+    } else {
+      fail Mistake.bad_new
+    }
+  }
+
+  :new(level, number)
 }
 
 fn parse_swap(words: [Str]) -> Swap {

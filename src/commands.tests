@@ -20,6 +20,14 @@ test "a swap needs exactly one color" {
   expect parse(each("12", "12 pink", "12 red blue", "1 2 red", "12é")) fails :bad_color
 }
 
+test "new takes a level, a number, both or neither" {
+  expect parse("new") == :new(none, none)
+  expect parse("new hard") == :new(:hard, none)
+  expect parse("new 42") == :new(none, 42)
+  expect parse(each("new medium 42", "new 42 medium")) == :new(:medium, 42)
+}
+
+expect parse(each("new brutal", "new -1", "new 1 2", "new easy hard")) fails :bad_new
 expect parse("preview 3 blue") == :preview(pick(3, :blue))
 expect parse("p 3p") == :preview(pick(3, :purple))
 expect parse("p 3") == :preview_all(2)

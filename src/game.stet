@@ -36,3 +36,17 @@ pub fn Game.swap(edit self, swap: Swap) {
   _ = @current.swap(swap)
   @reversals.push(before.reverse_of(swap))
 }
+
+// Takes back the player's latest swap, or returns false if there's none.
+pub fn Game.undo(edit self) -> Bool {
+  reversal = @reversals.pop() else return false
+  if not @current.swap(reversal) { panic("a legal swap can always be taken back") }
+  true
+}
+
+pub fn Game.restart(edit self) {
+  claim @ball() == @dealt.ball() and @swap_count() == 0
+
+  @current = @dealt
+  @reversals.clear()
+}

@@ -16,3 +16,19 @@ test "a legal swap is made and counted" {
   expect dealt.after(swap) == game.ball()
   expect game.swap_count() == 1
 }
+
+test "undo goes back through every earlier ball" (level: Level, swaps: List<Swap>) {
+  var game = Game(level, 1), earlier = List<Ball>()
+  for swap in swaps {
+    before = game.ball()
+    game.swap(swap) catch _ { continue }
+    earlier.push(before)
+  }
+
+  while earlier.pop() is some(before) {
+    expect game.undo()
+    expect game.ball() == before and game.swap_count() == earlier.size
+  }
+
+  expect not game.undo()
+}

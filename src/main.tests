@@ -88,3 +88,21 @@ test "a preview of a unit lists its four chains" with scenarios {
       """
   })
 }
+
+test "undo and restart bring back the dealt ball" with scenarios {
+  with_tool(() => {
+    dealt = answers("show\n")
+    expect answers("1r\n6r\nundo\nundo\nshow\n").ends_with(dealt)
+    expect answers("1r\n6r\nrestart\nshow\n").ends_with(dealt)
+    expect answers("1r\nrestart\nundo\n").ends_with("There's no swap to take back.\n")
+  })
+}
+
+test "new deals the same ball as the options do, and keeps the level unless it's given"
+    with scenarios {
+  with_tool(() => {
+    dealt = answers("show\n", "--level medium --ball 42")
+    expect answers("1r\nnew medium 42\nshow\n").ends_with(dealt)
+    expect answers("new medium\nnew 42\nshow\n").ends_with(dealt)
+  })
+}

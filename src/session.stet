@@ -1,6 +1,7 @@
 // Answers each of the player's commands with the lines to print.
 import ./ball { Color, Swap }
 import ./commands { Command }
+import ./dealing
 import ./diagram
 import ./game { Game }
 import ./shape { Unit }
@@ -20,6 +21,10 @@ const help = """
     preview 12 red    mark that chain with #, and say what it would do (p 12r)
     preview 12        list all four chains through unit 12
     faces             list what each wrong face lacks and repeats
+    undo              take back your last swap (u)
+    restart           go back to the ball as it was dealt
+    new hard 42       start another ball; the level (easy, medium or hard) and
+                      the ball's number are both optional
     show              draw the ball again (an empty line does too)
     help, quit
   """
@@ -40,6 +45,19 @@ fn Session.run(edit self, command: Command) -> Text {
     :swap(swap) => @swap(swap)
     :preview(swap) => @preview(swap)
     :preview_all(unit) => @preview_all(unit)
+    :undo => if @game.undo() {
+      @board("Took back a swap.")
+    } else {
+      "There's no swap to take back."
+    }
+    :restart => {
+      @game.restart()
+      @board("Back to the ball as it was dealt.")
+    }
+    :new(level, number) => {
+      @game = Game(level else @game.level, number else dealing.random_number())
+      @board("Here's a new ball.")
+    }
     :show => @board("")
     :faces => @faces()
     :help => help
