@@ -7,6 +7,7 @@ pub type Command =
   | swap(Swap)
   | preview(Swap)
   | preview_all(Unit)
+  | hint
   | undo
   | restart
   | new(Level?, Size?)
@@ -27,6 +28,7 @@ pub fn parse(line: Str) -> Command {
   words = lowered.words().list()
   match words {
     [] | ["show"] => :show
+    ["hint"] => :hint
     ["undo"] | ["u"] => :undo
     ["restart"] => :restart
     ["new", ..] => parse_new(words[1..])

@@ -2,6 +2,11 @@
 import ./ball { Ball, Swap }
 import ./dealing { Level }
 import ./scramble { Scramble }
+import ./solver
+
+// This bounds the time that a hint takes. The search usually solves even a well-mixed ball in 15
+// swaps.
+const max_hint_search = 30
 
 pub type Game {
   pub readonly level: Level,
@@ -49,4 +54,22 @@ pub fn Game.restart(edit self) {
 
   @current = @dealt
   @reversals.clear()
+}
+
+// The first swap of a way to solve the ball, and how many swaps that way has.
+pub data Hint { swap: Swap, swaps_left: Size }
+
+// The game keeps the shortest way that it knows, so following hints can't go in circles. If the
+// search finds nothing, that way retraces the player's swaps.
+pub fn Game.hint(edit self) -> Hint? {
+  claim @ball() == (old self).ball() and @swap_count() == (old self).swap_count()
+  claim (result is none) == @ball().is_solved()
+  claim if result is some(hint) { @ball().after(hint.swap) is not none }
+
+  if @ball().is_solved() { return none }
+  if solver.solve(@ball(), min(@current.size() - 1, max_hint_search)) is some(shorter) {
+    @current = shorter
+  }
+
+  Hint { swap: try @current.way_back(), swaps_left: @current.size() }
 }

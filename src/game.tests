@@ -1,3 +1,5 @@
+import random
+
 test "a refused swap changes nothing, and isn't counted" {
   var game = Game(:easy, 1)
   dealt = game.ball()
@@ -31,4 +33,20 @@ test "undo goes back through every earlier ball" (level: Level, swaps: List<Swap
   }
 
   expect not game.undo()
+}
+
+test "following hints solves the ball in no more swaps than they promise" {
+  var game = Game(each(Level.all), 2), rng = random.new(3)
+  for _ in 0..each(0, 2, 60) {
+    game.swap(rng.choice(game.ball().legal_swaps()) else panic("a swap can at least be taken back"))
+  }
+
+  var promised = 30
+  while game.hint() is some(hint) {
+    expect hint.swaps_left <= promised
+    promised = hint.swaps_left - 1
+    game.swap(hint.swap)
+  }
+
+  expect game.ball().is_solved()
 }

@@ -106,3 +106,26 @@ test "new deals the same ball as the options do, and keeps the level unless it's
     expect answers("new medium\nnew 42\nshow\n").ends_with(dealt)
   })
 }
+
+// Asks for hints and types what they suggest, until there are none. Returns the swaps as input.
+fn hinted_swaps(arguments: Str) -> Text {
+  var input = ""
+  while answers("{input}hint\n", arguments).cut_text("Try ").1 is some(advice) {
+    input.add("{advice.cut('.').0}\n")
+  }
+
+  input
+}
+
+test "typing what the hints suggest wins the game" with scenarios {
+  with_tool(() => {
+    input = hinted_swaps("--ball 1")
+    expect answers(input).count("Solved!") == 1
+    expect answers("{input}faces\nhint\n")
+      .ends_with("Every face shows all five colors.\nThe ball is already solved.\n")
+    expect answers("{input}undo\n")
+        .cut_text("Took back a swap.\n").1
+        ?.starts_with("Faces still wrong")
+      == true
+  })
+}

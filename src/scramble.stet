@@ -34,7 +34,12 @@ pub fn Scramble.ball(self) -> Ball { ball_at(@solved, @steps, @steps.size) }
 pub fn Scramble.size(self) -> Size { @steps.size }
 
 // The first of the swaps that lead back, or none if there are none left.
-pub fn Scramble.way_back(self) -> Swap? { @steps.last()?.back }
+pub fn Scramble.way_back(self) -> Swap? {
+  claim (result is none) == (@size() == 0)
+  claim if result is none { @ball().is_solved() }
+
+  @steps.last()?.back
+}
 
 // Makes the swap, or returns false if it isn't legal. One that takes back the latest swap shortens
 // the way back.

@@ -21,6 +21,7 @@ const help = """
     preview 12 red    mark that chain with #, and say what it would do (p 12r)
     preview 12        list all four chains through unit 12
     faces             list what each wrong face lacks and repeats
+    hint              suggest a swap that leads toward a solution
     undo              take back your last swap (u)
     restart           go back to the ball as it was dealt
     new hard 42       start another ball; the level (easy, medium or hard) and
@@ -45,6 +46,7 @@ fn Session.run(edit self, command: Command) -> Text {
     :swap(swap) => @swap(swap)
     :preview(swap) => @preview(swap)
     :preview_all(unit) => @preview_all(unit)
+    :hint => @hint()
     :undo => if @game.undo() {
       @board("Took back a swap.")
     } else {
@@ -87,6 +89,14 @@ fn Session.preview_all(self, unit: Unit) -> Text {
     .filter(color => color != ball.colors[unit])
     .map(color => "{color.name.pad_start(6)}: {wording.preview(ball, Swap { unit, color })}")
     .join("\n")
+}
+
+fn Session.hint(edit self) -> Text {
+  hint = @game.hint() else return "The ball is already solved."
+  ball = @game.ball()
+  advice = "Try {shape.number_of(hint.swap.unit)} {hint.swap.color.name}."
+  promise = "The ball can be solved in {hint.swaps_left.with_noun("swap", "swaps")} from here."
+  @board("{advice} {promise}\n{wording.preview(ball, hint.swap)}", marked: ball.chain(hint.swap))
 }
 
 fn Session.faces(self) -> Text {
