@@ -3,23 +3,29 @@ import random { Rng }
 import ./ball { Ball, Color, Colors, Swap }
 import ./scramble { Scramble }
 import ./shape { Face, Unit, unit_count }
+import ./solver
 
-pub table Level | swaps: Size | glued_units: Size {
-  easy          | 3           | 3
-  medium        | 5           | 5
-  hard          | 8           | 7
+// A level's par is the number of swaps that scramble its balls.
+pub table Level | par: Size | glued_units: Size {
+  easy          | 3         | 3
+  medium        | 5         | 5
+  hard          | 8         | 7
 }
 
 // A number for a ball that the player didn't choose. It's short, so that it's easy to type again.
 pub fn random_number() -> Size { 1 + Random.below(99_999) }
 
 pub fn deal(level: Level, number: Size) -> Scramble {
-  claim not result.ball().is_solved() and result.size() == level.swaps
+  claim not result.ball().is_solved() and result.size() == level.par
 
   var rng = random.stream(number, Int(level))
   loop {
-    scramble = scrambled(solved_ball(level.glued_units, edit rng), level.swaps, edit rng)
-    if scramble.size() == level.swaps and not scramble.ball().is_solved() { return scramble }
+    scramble = scrambled(solved_ball(level.glued_units, edit rng), level.par, edit rng)
+    ball = scramble.ball()
+    if scramble.size() != level.par or ball.is_solved() { continue }
+
+    // Random swaps often leave a shortcut, which would make the ball too easy for its level.
+    if solver.solve(ball, level.par - 1) is none { return scramble }
   }
 }
 

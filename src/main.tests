@@ -14,29 +14,29 @@ fn answers(input: Str, arguments: Str = "--ball 1") -> Text {
 test "the greeting shows the ball and its wrong faces" with scenarios {
   with_tool(() => {
     greeting = run_command("--ball 1").stdout
-    expect greeting.contains("[19G]  no R")
-    expect greeting.contains("Faces still wrong: f, g, k and l.\nBall 1, easy. Swaps: 0.")
+    expect greeting.contains("[18R]       4B   no G")
+    expect greeting.contains(
+      "Faces still wrong: a, c, g, i and j.\nBall 1, easy. Swaps: 0. Par: 3."
+    )
     expect run_command("--level hard").stdout.contains(", hard. Swaps: 0.")
   })
 }
 
 test "a swap is drawn, described and counted" with scenarios {
   with_tool(() => {
-    output = answers("1 red\n")
-    expect output.contains("'1R.")
-    expect output.contains(
-      "Swapped purple and red along 1P.\nFaces still wrong: a, b, f, g, k and l."
-    )
+    output = answers("2 green\n")
+    expect output.contains(" 2G ")
+    expect output.contains("Swapped blue and green along 2B.\nFaces still wrong: c, g, i and j.")
     expect output.contains("Swaps: 1.")
   })
 }
 
 test "a refused swap or a mistake gets one line, and the game goes on" with scenarios {
   with_tool(() => {
-    expect answers("7y\n12r\n1p\n31r\nfold\n") == """
-      Unit 12 is glued, so the chain 12Y-7B can't swap.
-      Unit 12 is glued.
-      Unit 1 is already purple.
+    expect answers("6p\n1r\n2b\n31r\nfold\n") == """
+      Unit 1 is glued, so the chain 1P-6R can't swap.
+      Unit 1 is glued.
+      Unit 2 is already blue.
       Pick a unit by its number, from 1 to 30.
       That isn't a command. Type help to see them all.
 
@@ -47,17 +47,18 @@ test "a refused swap or a mistake gets one line, and the game goes on" with scen
 test "faces lists the wrong faces in full" with scenarios {
   with_tool(() => {
     expect answers("faces") == """
-      (f)  5Y 10P 19G 20B  6G  lacks red; repeats green
-      (g) 26G 21P 12Y 13P 22B  lacks red; repeats purple
-      (k) 30R 25Y 20B 11R 21P  lacks green; repeats red
-      (l) 26G 27Y 28R 29B 30R  lacks purple; repeats red
+      (a)  1P  2B  3R  4B  5Y  lacks green; repeats blue
+      (c)  2B  7Y 13P 14R  8Y  lacks green; repeats yellow
+      (g) 26B 21R 12B 13P 22G  lacks yellow; repeats blue
+      (i) 28R 23P 16G 17Y 24P  lacks blue; repeats purple
+      (j) 29G 24P 18R 19P 25Y  lacks blue; repeats purple
 
       """
   })
 }
 
 test "nothing is read after quit" with scenarios {
-  with_tool(() => { expect answers("quit\n1r\n") == "Goodbye.\n" })
+  with_tool(() => { expect answers("quit\n2g\n") == "Goodbye.\n" })
 }
 
 test "a bad option exits with 2" with scenarios {
@@ -69,21 +70,21 @@ test "a bad option exits with 2" with scenarios {
 test "a preview marks the chain that the swap then changes, and changes nothing itself"
     with scenarios {
   with_tool(() => {
-    preview = answers("preview 6 red\n")
-    expect preview.contains("#6G#") and preview.contains("#11R#")
-    expect preview.contains("The chain 11R-6G would fix f and k.")
-    expect answers("preview 6 red\nshow\n") == preview + answers("show\n")
-    expect answers("6 red\n").contains("along 11R-6G.")
+    preview = answers("preview 6 green\n")
+    expect preview.contains("#6R#") and preview.contains("#11G#")
+    expect preview.contains("The chain 21R-11G-6R would spoil f.")
+    expect answers("preview 6 green\nshow\n") == preview + answers("show\n")
+    expect answers("6 green\n").contains("along 21R-11G-6R.")
   })
 }
 
 test "a preview of a unit lists its four chains" with scenarios {
   with_tool(() => {
     expect answers("p 7") == """
-         red: The chain 7B would spoil b and c.
-       green: The chain 2G-7B would spoil a and b.
-      yellow: Unit 12 is glued, so the chain 12Y-7B can't swap.
-      purple: The chain 22B-13P-7B-1P would spoil a and h.
+         red: The chain 7Y would spoil b.
+       green: The chain 7Y would fix c, but spoil b.
+        blue: The chain 15B-8Y-2B-7Y-12B would fix g, but spoil h.
+      purple: Unit 1 is glued, so the chain 5Y-1P-7Y-13P can't swap.
 
       """
   })
@@ -92,9 +93,9 @@ test "a preview of a unit lists its four chains" with scenarios {
 test "undo and restart bring back the dealt ball" with scenarios {
   with_tool(() => {
     dealt = answers("show\n")
-    expect answers("1r\n6r\nundo\nundo\nshow\n").ends_with(dealt)
-    expect answers("1r\n6r\nrestart\nshow\n").ends_with(dealt)
-    expect answers("1r\nrestart\nundo\n").ends_with("There's no swap to take back.\n")
+    expect answers("2g\n6g\nundo\nundo\nshow\n").ends_with(dealt)
+    expect answers("2g\n6g\nrestart\nshow\n").ends_with(dealt)
+    expect answers("2g\nrestart\nundo\n").ends_with("There's no swap to take back.\n")
   })
 }
 
@@ -102,7 +103,7 @@ test "new deals the same ball as the options do, and keeps the level unless it's
     with scenarios {
   with_tool(() => {
     dealt = answers("show\n", "--level medium --ball 42")
-    expect answers("1r\nnew medium 42\nshow\n").ends_with(dealt)
+    expect answers("2g\nnew medium 42\nshow\n").ends_with(dealt)
     expect answers("new medium\nnew 42\nshow\n").ends_with(dealt)
   })
 }
@@ -120,7 +121,7 @@ fn hinted_swaps(arguments: Str) -> Text {
 test "typing what the hints suggest wins the game" with scenarios {
   with_tool(() => {
     input = hinted_swaps("--ball 1")
-    expect answers(input).count("Solved!") == 1
+    expect answers(input).count("Solved in 3 swaps, right on par!") == 1
     expect answers("{input}faces\nhint\n")
       .ends_with("Every face shows all five colors.\nThe ball is already solved.\n")
     expect answers("{input}undo\n")

@@ -110,12 +110,17 @@ fn Session.board(self, news: Str, marked: [Unit] = []) -> Text {
   var lines: List<Text> = [""] + diagram.draw(@game.ball(), marked) + [""]
   if not news.is_empty() { lines.push(news) }
   lines.push(@verdict())
-  lines.push("Ball {@game.number}, {@game.level.name}. Swaps: {@game.swap_count()}.")
+  lines.push(
+    "Ball {@game.number}, {@game.level.name}. Swaps: {@game.swap_count()}. Par: {@game.level.par}."
+  )
   lines.join("\n")
 }
 
 fn Session.verdict(self) -> Text {
   ball = @game.ball()
-  if ball.is_solved() { return "Solved! Every face shows all five colors." }
+  if ball.is_solved() {
+    return "Solved {wording.score(@game.swap_count(), @game.level.par)}! Type new for another ball."
+  }
+
   "Faces still wrong: {wording.face_names(ball.wrong_faces())}."
 }

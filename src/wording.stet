@@ -68,3 +68,14 @@ pub fn face_fault(ball: Ball, face: Face) -> Text {
   labels = units.map(unit => label(ball, unit).pad_start(3)).join(" ")
   "({face.name}) {labels}  lacks {listed(lacking)}; repeats {listed(repeated)}"
 }
+
+// As in "in 4 swaps, 1 over par".
+pub fn score(swaps: Size, par: Size) -> Text {
+  standing = match (swaps - par).sign() {
+    0 => "right on par"
+    1 => "{swaps - par} over par"
+    else => "{par - swaps} under par"
+  }
+
+  "in {swaps.with_noun("swap", "swaps")}, {standing}"
+}

@@ -27,3 +27,7 @@ test "a preview says which faces the swap would fix and spoil" {
   expect preview(ball, pick(1, :red)) == "The chain 1Y would solve the ball."
   expect preview(solved_ball(), pick(1, :yellow)) == "The chain 1R would spoil a and b."
 }
+
+expect score(3, 3) == "in 3 swaps, right on par"
+expect score(5, 3) == "in 5 swaps, 2 over par"
+expect score(7, 8) == "in 7 swaps, 1 under par"

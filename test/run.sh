@@ -10,14 +10,14 @@ expect_text() {
 mkfifo keys screen
 "$PROGRAM" --ball 1 < keys > screen &
 exec 3> keys 4< screen
-echo '12 red' >&3
-timeout 20 grep -q 'Unit 12 is glued' <&4
+echo '18 blue' >&3
+timeout 20 grep -q 'Unit 18 is glued' <&4
 exec 3>&-
 wait $!
 
 # Bytes that aren't text, and a line of 10 MB, are only mistakes.
-{ printf '\377\033\000\n'; head -c 10000000 /dev/zero | tr '\0' 7; printf '\n1r\r\n'; } |
+{ printf '\377\033\000\n'; head -c 10000000 /dev/zero | tr '\0' 7; printf '\n2g\r\n'; } |
   "$PROGRAM" --ball 1 > out
 expect_text "That isn't a command."
 expect_text 'Pick a unit by its number'
-expect_text 'Swapped purple and red along 1P.'
+expect_text 'Swapped blue and green along 2B.'
