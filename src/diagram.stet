@@ -1,23 +1,40 @@
 // Draws a ball as a flattened diagram, by filling in the layout's cells.
-import ./ball { Ball }
+import colors { ColorSupport }
+import extra/tui
+import ./ball { Ball, Color }
 import ./layout { Cell }
 import ./shape { Face, Unit }
 
+// One character of the diagram. It has a color if it's part of a unit.
+data Glyph { byte: u8, color: Color? }
+
 // The `marked` units are drawn with # in place of their lines.
-pub fn draw(ball: Ball, marked: [Unit] = []) -> List<Text> {
-  paint(layout.cells, ball, marked)
-    .chunks(layout.width)
-    .map(row => copy row.utf8_lossy().trim_end())
+pub fn draw(ball: Ball, marked: [Unit] = [], palette: ColorSupport = :plain) -> List<Text> {
+  paint(layout.cells, ball, marked).chunks(layout.width).map(row => format_row(row, palette))
 }
 
-fn paint(cells: [Cell], ball: Ball, marked: [Unit]) -> List<u8> {
+fn paint(cells: [Cell], ball: Ball, marked: [Unit]) -> List<Glyph> {
   // Every place that shows a unit shows that unit's color, so two places can't disagree.
   claim result.size == cells.size
   claim every at, cell in cells {
-    if cell is :letter(unit) { result[at] == ball.colors[unit].letter }
+    if cell is :letter(unit) { result[at].byte == ball.colors[unit].letter }
   }
 
-  cells.map(cell => character(cell, ball, marked))
+  claim every at, cell in cells {
+    if cell is :letter(unit) | :digit(unit, _) | :stroke(unit, _) {
+      result[at].color == ball.colors[unit]
+    }
+  }
+
+  cells.map(cell => Glyph { byte: character(cell, ball, marked), color: color_of(cell, ball) })
+}
+
+fn color_of(cell: Cell, ball: Ball) -> Color? {
+  match cell {
+    :letter(unit) | :digit(unit, _) | :stroke(unit, _) | :beside_label(unit, _, _) =>
+      ball.colors[unit]
+    :fixed(_) | :caption(_, _) => none
+  }
 }
 
 fn character(cell: Cell, ball: Ball, marked: [Unit]) -> u8 {
@@ -36,4 +53,24 @@ fn character(cell: Cell, ball: Ball, marked: [Unit]) -> u8 {
 fn caption(ball: Ball, face: Face) -> Text {
   letters = ball.missing_colors(face).map(color => "{Char(color.letter)}").join("")
   if letters.is_empty() { "" } else { "no {letters}" }
+}
+
+// Plain blue is hard to read on a dark screen, so this uses the bright one.
+table ink(color: Color) -> tui.Color {
+  :red    => :red
+  :green  => :green
+  :blue   => :numbered(12)
+  :yellow => :yellow
+  :purple => :magenta
+}
+
+fn format_row(row: [Glyph], palette: ColorSupport) -> Text {
+  last = row.find_last_where(glyph => glyph.byte != ' ') else return ""
+  runs = row[..last + 1].chunks_by(glyph => glyph.color).map(run => tui.Run {
+    text: run.map(glyph => glyph.byte).utf8_lossy(),
+    style: tui.Style { color: run[0].color.map(ink) else :usual },
+  })
+
+  // Color is the diagram's only style, so without it there's no need for any escape codes.
+  tui.format_runs(runs, if palette == :no_color { :plain } else { palette })
 }

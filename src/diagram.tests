@@ -57,3 +57,9 @@ test "a marked unit is marked everywhere that it's shown, and no other is" {
     expect picture.count("#{label}#") == if unit == marked { times_shown } else { 0 }
   }
 }
+
+test "on a color terminal, both copies of a unit are in its color" {
+  picture = draw(played([], []), palette: :ansi16).join("\n")
+  expect picture.count("35m 14P") == 2
+  expect picture.count("33m---11Y----") + picture.count("33m----11Y---") == 2
+}

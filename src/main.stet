@@ -1,6 +1,7 @@
 // Reads the player's commands a line at a time, and prints the answer to each.
 import cli
 import io
+import terminal
 import ./dealing { Level }
 import ./game { Game }
 import ./session { Session }
@@ -14,7 +15,8 @@ data Options {
 Options is cli.Cli { level as "-l --level", ball as "-b --ball NUMBER" }
 
 fn play(options: Options) {
-  var session = Session(Game(options.level, options.ball else dealing.random_number()))
+  game = Game(options.level, options.ball else dealing.random_number())
+  var session = Session(game, terminal.palette(:output))
   var input = io.stdin()
   Console.print(session.greeting())
   while not session.has_ended and input.read_line() is some(line) {

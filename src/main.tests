@@ -130,3 +130,12 @@ test "typing what the hints suggest wins the game" with scenarios {
       == true
   })
 }
+
+test "colors are only sent to a terminal, and not under NO_COLOR" with scenarios {
+  with_tool(() => {
+    expect run_command("--ball 1", input: "quit\n", has_terminal: true).stdout.contains("35m[1P]")
+    expect not run_command("NO_COLOR=1 --ball 1", input: "quit\n", has_terminal: true).stdout
+      .has(27)
+    expect not run_command("--ball 1").stdout.has(27)
+  })
+}

@@ -1,4 +1,5 @@
 // Answers each of the player's commands with the lines to print.
+import colors { ColorSupport }
 import ./ball { Color, Swap }
 import ./commands { Command }
 import ./dealing
@@ -7,7 +8,7 @@ import ./game { Game }
 import ./shape { Unit }
 import ./wording
 
-pub type Session { game: Game, pub readonly has_ended: Bool = false }
+pub type Session { game: Game, palette: ColorSupport, pub readonly has_ended: Bool = false }
 
 const help = """
   Make every face show all five colors: Red, Green, Blue, Yellow and Purple.
@@ -30,7 +31,7 @@ const help = """
     help, quit
   """
 
-pub fn Session.new(take game: Game) -> Session { Session { game } }
+pub fn Session.new(take game: Game, palette: ColorSupport) -> Session { Session { game, palette } }
 
 pub fn Session.greeting(self) -> Text {
   @board("Make every face show all five colors. Type a unit and a color, or help.")
@@ -107,7 +108,7 @@ fn Session.faces(self) -> Text {
 
 // The diagram, with the news and the state of the game below it, where the player is typing.
 fn Session.board(self, news: Str, marked: [Unit] = []) -> Text {
-  var lines: List<Text> = [""] + diagram.draw(@game.ball(), marked) + [""]
+  var lines: List<Text> = [""] + diagram.draw(@game.ball(), marked, @palette) + [""]
   if not news.is_empty() { lines.push(news) }
   lines.push(@verdict())
   lines.push(
