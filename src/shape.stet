@@ -1,5 +1,4 @@
 // The shape of the ball: a dodecahedron, with a paper unit along each of its 30 edges.
-import arrays
 
 pub const unit_count = 30
 
@@ -80,4 +79,7 @@ pub table Face | numbers: [Int; 5] {
   l            | [26, 27, 28, 29, 30]
 }
 
-pub fn Face.units(self) -> [Unit; 5] { arrays.map(@numbers, number => Unit(number - 1)) }
+pub fn Face.units(self) -> [Unit; 5] {
+  [a, b, c, d, e] = @numbers
+  [Unit(a - 1), Unit(b - 1), Unit(c - 1), Unit(d - 1), Unit(e - 1)]
+}
