@@ -31,3 +31,9 @@ test "a preview says which faces the swap would fix and spoil" {
 expect score(3, 3) == "in 3 swaps, right on par"
 expect score(5, 3) == "in 5 swaps, 2 over par"
 expect score(7, 8) == "in 7 swaps, 1 under par"
+
+test "a chain that closes is called a loop" {
+  // Red and green alternate around the eight units that surround faces a and b.
+  ball = helpers.try_ball("BRGRGRGBBBGRBYPYPYPBBPBBYYRYPR") else panic("its corners are distinct")
+  expect chain(ball, pick(2, :green)) == "6R-5G-4R-3G-2R-7G-12R-11G (a loop)"
+}

@@ -21,3 +21,19 @@ wait $!
 expect_text "That isn't a command."
 expect_text 'Pick a unit by its number'
 expect_text 'Swapped blue and green along 2B.'
+
+# After 100,000 tries at a swap, a hint still finds a short way home, and undo goes all the way back.
+awk 'BEGIN {
+  state = 1
+  for (turn = 0; turn < 100000; turn++) {
+    state = state * 16807 % 2147483647
+    print state % 30 + 1, substr("rgbyp", int(state / 30) % 5 + 1, 1)
+  }
+  print "hint"
+  for (turn = 0; turn < 100000; turn++) print "undo"
+  print "show"
+}' > long
+"$PROGRAM" --level hard --ball 1 < long > out
+grep -qE 'can be solved in [12]?[0-9] swaps' out
+echo show | "$PROGRAM" --level hard --ball 1 | tail -n 20 > dealt
+tail -n 20 out | diff dealt -
