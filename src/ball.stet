@@ -79,11 +79,12 @@ pub fn Ball.chain(self, swap: Swap) -> List<Unit> {
     decreases unit_count - done
     invariant 0 <= done <= chain.size <= unit_count
     invariant @is_joined(swap, chain) and chain.all_distinct(unit => unit)
+
+    // The first `done` members already have all their links in the chain.
     invariant every at in 0..done { @has_links_of(swap, chain, chain[at]) }
 
     member = chain[done]
     for other in 0..unit_count {
-      invariant done < chain.size <= unit_count and chain[done] == member
       invariant @is_joined(swap, chain) and chain.all_distinct(unit => unit)
       invariant every at in 0..done { @has_links_of(swap, chain, chain[at]) }
       invariant every seen in 0..other {
@@ -180,13 +181,12 @@ pub proof fn Ball.swap_is_reversible(self, swap: Swap) {
 
     // The same units have the two colors before and after, so both swaps find the same chain.
     prove every unit: Unit { next.is_in_pair(back, unit) == @is_in_pair(swap, unit) }
-    prove @is_joined(swap, again) and @is_whole(swap, again)
     @whole_covers_joined(swap, there, again, again.size)
     @whole_covers_joined(swap, again, there, there.size)
-    prove every unit: Unit { there.has(unit) == again.has(unit) }
   }
 }
 
+// A whole chain through the picked unit has every unit that's joined to that one.
 proof fn Ball.whole_covers_joined(self, swap: Swap, whole: [Unit], joined: [Unit], count: Int) {
   require @is_whole(swap, whole) and whole.has(swap.unit)
   require @is_joined(swap, joined) and 0 <= count <= joined.size
