@@ -15,3 +15,12 @@
 5. A unit that's shown twice has the same color in both places.
 6. The faces that are listed as wrong are exactly those that lack a color, and I win when there are
    none.
+
+## Other rules
+- Refused swaps, previews and hints don't count as swaps, and undo takes one off the count.
+- A solved ball doesn't end the program, and can still be swapped.
+- `new` keeps the current level unless another is named.
+- Commands can be in either case. A line that isn't a command gets a one-line answer on standard
+  output, and the game goes on.
+- The end of the input ends the game as `quit` does, with exit code 0. A bad option exits with 2, and
+  input that can't be read with 1. Nothing is saved.
