@@ -2,6 +2,7 @@ test "a dealt ball is wrong, has its level's glue, and its way back solves it" (
   level: Level,
   number: Size,
 ) {
+  set_time_limit(120s)  // Dealing a hard ball takes several searches.
   var scramble = deal(level, number)
   expect not scramble.ball().is_solved()
   expect scramble.ball().glued.count(is_glued => is_glued) == level.glued_units

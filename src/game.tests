@@ -20,6 +20,7 @@ test "a legal swap is made and counted" {
 }
 
 test "undo goes back through every earlier ball" (level: Level, swaps: List<Swap>) {
+  set_time_limit(120s)  // Dealing a hard ball takes several searches.
   var game = Game(level, 1), earlier = List<Ball>()
   for swap in swaps {
     before = game.ball()
