@@ -1,7 +1,5 @@
-import ./helpers { pick, played, solved_ball, solved_letters, try_ball }
+import ./helpers { letters, pick, played, solved_ball, solved_letters, try_ball }
 import ./shape { ends, number_of }
-
-fn letters(ball: Ball) -> Text { ball.colors.map(color => "{Char(color.letter)}").join("") }
 
 test "two units of one color can't meet at a corner" {
   expect try_ball(solved_letters) is not none

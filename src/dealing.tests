@@ -1,3 +1,5 @@
+import ./helpers { letters }
+
 test "a dealt ball is wrong, has its level's glue, and its way back solves it" (
   level: Level,
   number: Size,
@@ -27,4 +29,23 @@ test "no easy ball is solved by one or two swaps" {
     expect not next.is_solved()
     expect next.legal_swaps().all(second => next.after(second)?.is_solved() == false)
   }
+}
+
+// A dealt ball's colors, the numbers of its glued units, and how many swaps scrambled it.
+fn describe_deal(level: Level, number: Size) -> Text {
+  scramble = deal(level, number)
+  ball = scramble.ball()
+  glued = shape.all_units.filter(unit => ball.glued[unit]).map(unit => unit + 1)
+  "{letters(ball)} {glued} {scramble.size()}"
+}
+
+// Players share balls by their numbers, so these must never change. The solver decides which
+// scrambles are kept, so an edit there can change them too.
+test describe_deal {
+  :easy, 1       => "PBRBYRYYPGGBPRBGYRPBRGPPYBYRGP [1, 18, 30] 3"
+  :easy, 99_999  => "GRBYBPBGPRYPYPYRGBYRRGBPBBRYGP [1, 11, 24] 3"
+  :medium, 0     => "RBGYPYGPBRGRYBRYRPGRPGPBYRYGPB [16, 21, 24, 25, 26] 5"
+  :medium, 42    => "RYPGPBGGRYGYPRBYBPGPPGPRYRYBGB [10, 12, 14, 23, 24] 5"
+  :hard, 42      => "GYRGBRBBPYBYPGRYGPGPPRBRYBGYGR [5, 8, 12, 14, 16, 19, 24] 8"
+  :hard, 1 << 56 => "GYRYBPRPPPYPBRYGRYRGGGPBYRBYPB [3, 5, 8, 15, 18, 26, 30] 8"
 }

@@ -15,6 +15,9 @@ pub fn try_ball(letters: Str, glued_numbers: [Int] = []) -> Ball? {
   Ball.of(colors, glued)
 }
 
+// The ball's colors, written as `try_ball` reads them.
+pub fn letters(ball: Ball) -> Text { ball.colors.map(color => "{Char(color.letter)}").join("") }
+
 pub fn solved_ball(glued_numbers: [Int] = []) -> Ball {
   try_ball(solved_letters, glued_numbers) else panic("the sample has distinct corners")
 }
