@@ -63,3 +63,17 @@ test "on a color terminal, both copies of a unit are in its color" {
   expect picture.count("35m 14P") == 2
   expect picture.count("33m---11Y----") + picture.count("33m----11Y---") == 2
 }
+
+test "a caption has room for two missing colors" {
+  picture = draw(played([], [pick(1, :yellow), pick(3, :purple)])).join("\n")
+  expect picture.contains("4Y   no RB    2G")
+}
+
+test "each of the five colors has its own ink, on every kind of color terminal" {
+  picture = draw(played([], []), palette: each(:ansi16, :ansi256, :true_color)).join("\n")
+  expect picture.contains("\u{1b}[0;31m 8R ")
+  expect picture.contains("\u{1b}[0;32m 2G ")
+  expect picture.contains("\u{1b}[0;94m 29B ")
+  expect picture.contains("\u{1b}[0;33m 4Y ")
+  expect picture.contains("\u{1b}[0;35m 14P ")
+}

@@ -78,6 +78,42 @@ test "a preview marks the chain that the swap then changes, and changes nothing 
   })
 }
 
+test "a preview marks a glued chain too, and its glued unit keeps its brackets" with scenarios {
+  with_tool(() => {
+    lines = answers("preview 7 purple\n").lines().map(line => copy line)
+    expect lines.filter(line => line.has('#')) == [
+      `    /            ##o##            \         /       \             /       \`,
+      `   /         ##5Y#    [1P]         \       /         \           /         \`,
+      `  o--10G--o##             ##o###7Y##o     o   (g)     o--[30P]--o     (j)   o`,
+      `  |        \      (a)      /        #     #  no Y    /           \   no B   |`,
+      `[18R]       4B   no G     2B      #13P# #13P#      26B    (l)    29G      [18R]`,
+      `  |   (e)    \           /    (c)   #     #        /               \        |`,
+    ]
+    expect lines.has("Unit 1 is glued, so the chain 5Y-1P-7Y-13P can't swap.")
+  })
+}
+
+test "a preview of a unit's own color draws nothing" with scenarios {
+  with_tool(() => {
+    expect answers("preview 7 yellow\n") == "Unit 7 is already yellow.\n"
+  })
+}
+
+test "help gives the rules and every command, and leaves the game alone" with scenarios {
+  with_tool(() => {
+    help = answers("help\n")
+    expect help.starts_with("Make every face show all five colors: Red, Green, Blue, Yellow")
+    for command in [
+      "12 red", "preview 12 red", "preview 12", "faces", "hint", "undo", "restart", "new hard 42",
+      "show", "help, quit",
+    ] {
+      expect help.contains("\n  {command}")
+    }
+
+    expect answers("?\nshow\n") == help + answers("show\n")
+  })
+}
+
 test "a preview of a unit lists its four chains" with scenarios {
   with_tool(() => {
     expect answers("p 7") == """

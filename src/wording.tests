@@ -28,6 +28,22 @@ test "a preview says which faces the swap would fix and spoil" {
   expect preview(solved_ball(), pick(1, :yellow)) == "The chain 1R would spoil a and b."
 }
 
+// Hard ball 42, without its glue. Only face f is right, and faces e and h lack two colors each.
+fn mixed_ball() -> Ball {
+  helpers.try_ball("GYRGBRBBPYBYPGRYGPGPPRBRYBGYGR") else panic("its corners are distinct")
+}
+
+test "a swap may only fix faces, or make no difference to them" {
+  expect preview(mixed_ball(), pick(3, :green)) == "The chain 4G-3R would fix d."
+  expect preview(mixed_ball(), pick(2, :red)) == "The chain 3R-2Y would leave the same faces wrong."
+}
+
+test "a face may lack two colors" {
+  expect face_fault(mixed_ball(), :e)
+    == "(e)  4G  9P 17G 18P 10Y  lacks red and blue; repeats green and purple"
+}
+
+expect score(1, 3) == "in 1 swap, 2 under par"
 expect score(3, 3) == "in 3 swaps, right on par"
 expect score(5, 3) == "in 5 swaps, 2 over par"
 expect score(7, 8) == "in 7 swaps, 1 under par"

@@ -22,6 +22,12 @@ expect_text "That isn't a command."
 expect_text 'Pick a unit by its number'
 expect_text 'Swapped blue and green along 2B.'
 
+# Input that can't be read, here a folder, is reported on standard error, with exit code 1.
+status=0
+"$PROGRAM" --ball 1 < . > greeting 2> out || status=$?
+[ "$status" = 1 ] || { echo "expected exit code 1, but got $status"; exit 1; }
+expect_text 'folds: "standard input"'
+
 # After 100,000 tries at a swap, a hint still finds a short way home, and undo goes all the way back.
 awk 'BEGIN {
   state = 1
