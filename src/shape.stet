@@ -56,8 +56,19 @@ pub const ends: [(Corner, Corner); unit_count] = [
   (19, 15),
 ]
 
+pub spec fn touches(unit: Unit, corner: Corner) -> Bool {
+  ends[unit].0 == corner or ends[unit].1 == corner
+}
+
+// The rules are stated with this and the code uses `meet`, so that one slip can't change both.
+pub spec fn share_a_corner(first: Unit, second: Unit) -> Bool {
+  first != second and any corner: Corner { touches(first, corner) and touches(second, corner) }
+}
+
 // Whether these are two different units that share a corner.
 pub fn meet(first: Unit, second: Unit) -> Bool {
+  claim result == share_a_corner(first, second)
+
   (a, b) = ends[first]
   (c, d) = ends[second]
   first != second and (a == c or a == d or b == c or b == d)
@@ -82,4 +93,27 @@ pub table Face | numbers: [Int; 5] {
 pub fn Face.units(self) -> [Unit; 5] {
   [a, b, c, d, e] = @numbers
   [Unit(a - 1), Unit(b - 1), Unit(c - 1), Unit(d - 1), Unit(e - 1)]
+}
+
+// The tables describe one closed surface of pentagons, three to a corner.
+pub proof fn is_a_dodecahedron() {
+  // Each unit joins two corners, and each corner has three units.
+  claim every unit: Unit { ends[unit].0 != ends[unit].1 }
+  claim every corner: Corner { ends.count(((a, b)) => a == corner or b == corner) == 3 }
+
+  // Each face is a ring of five units.
+  claim every face: Face {
+    every side in 0..5 {
+      meet(face.units()[side], face.units()[(side + 1) % 5])
+        and not meet(face.units()[side], face.units()[(side + 2) % 5])
+    }
+  }
+
+  // Each unit lies between two faces.
+  claim every unit: Unit { Face.all.count(face => face.units().has(unit)) == 2 }
+
+  // The ball is in one piece.
+  claim every later in 1..unit_count {
+    any earlier in 0..later { meet(earlier, later) }
+  }
 }
