@@ -1,5 +1,5 @@
 // A colored ball, and the one way to change it: swapping the two colors along a chain.
-import ./shape { Face, Unit, meet, unit_count }
+import ./shape { Face, Unit, meet, share_a_corner, unit_count }
 
 pub table Color | letter: u8 {
   red           | 'R'
@@ -16,8 +16,18 @@ pub type Ball { pub readonly colors: Colors, pub readonly glued: [Bool; unit_cou
 
 pub spec fn has_distinct_corners(colors: Colors) -> Bool {
   every first: Unit, second: Unit {
-    if meet(first, second) { colors[first] != colors[second] }
+    if share_a_corner(first, second) { colors[first] != colors[second] }
   }
+}
+
+// The corner rule as the player sees it, by the table of faces: going around a face, no color comes
+// twice in a row.
+pub proof fn Ball.neighbors_differ(self, face: Face) {
+  claim every side in 0..5 {
+    @colors[face.units()[side]] != @colors[face.units()[(side + 1) % 5]]
+  }
+
+  shape.is_a_dodecahedron()
 }
 
 // Returns none if two units of one color would meet at a corner.
@@ -40,7 +50,14 @@ pub data Swap { unit: Unit, color: Color }
 pub type Refusal = same_color | glued(Unit)
 
 // Whether `unit` has one of the two colors that the swap exchanges.
+spec fn Ball.has_either_color(self, swap: Swap, unit: Unit) -> Bool {
+  [@colors[swap.unit], swap.color].has(@colors[unit])
+}
+
+// The code's own test of that. It's kept apart from the spec's, so that one slip can't change both.
 fn Ball.is_in_pair(self, swap: Swap, unit: Unit) -> Bool {
+  claim result == @has_either_color(swap, unit)
+
   @colors[unit] == @colors[swap.unit] or @colors[unit] == swap.color
 }
 
@@ -49,16 +66,16 @@ fn Ball.is_in_pair(self, swap: Swap, unit: Unit) -> Bool {
 pub spec fn Ball.is_joined(self, swap: Swap, units: [Unit]) -> Bool {
   units.size > 0
     and units[0] == swap.unit
-    and (every unit in units { @is_in_pair(swap, unit) })
+    and (every unit in units { @has_either_color(swap, unit) })
     and every later in 1..units.size {
-      any earlier in 0..later { meet(units[earlier], units[later]) }
+      any earlier in 0..later { share_a_corner(units[earlier], units[later]) }
     }
 }
 
 // Whether the units include all that meet `member` and have one of the swap's two colors.
 spec fn Ball.has_links_of(self, swap: Swap, units: [Unit], member: Unit) -> Bool {
   every other: Unit {
-    if meet(member, other) and @is_in_pair(swap, other) { units.has(other) }
+    if share_a_corner(member, other) and @has_either_color(swap, other) { units.has(other) }
   }
 }
 
@@ -88,7 +105,7 @@ pub fn Ball.chain(self, swap: Swap) -> List<Unit> {
       invariant @is_joined(swap, chain) and chain.all_distinct(unit => unit)
       invariant every at in 0..done { @has_links_of(swap, chain, chain[at]) }
       invariant every seen in 0..other {
-        if meet(member, seen) and @is_in_pair(swap, seen) { chain.has(seen) }
+        if share_a_corner(member, seen) and @has_either_color(swap, seen) { chain.has(seen) }
       }
 
       if @is_in_pair(swap, other) and meet(member, other) and not chain.has(other) {
@@ -105,6 +122,10 @@ pub fn Ball.chain(self, swap: Swap) -> List<Unit> {
 
 // Why the swap isn't legal, or none if it is.
 pub fn Ball.refusal(self, swap: Swap) -> Refusal? {
+  // The reason that's given is true.
+  claim (result == :same_color) == (swap.color == @colors[swap.unit])
+  claim if result is some(:glued(unit)) { @glued[unit] and @chain(swap).has(unit) }
+
   if swap.color == @colors[swap.unit] { return :same_color }
   :glued(try @chain(swap).first_where(unit => @glued[unit]))
 }
@@ -180,7 +201,10 @@ pub proof fn Ball.swap_is_reversible(self, swap: Swap) {
     again = next.chain(back)
 
     // The same units have the two colors before and after, so both swaps find the same chain.
-    prove every unit: Unit { next.is_in_pair(back, unit) == @is_in_pair(swap, unit) }
+    prove every unit: Unit {
+      next.has_either_color(back, unit) == @has_either_color(swap, unit)
+    }
+
     @whole_covers_joined(swap, there, again, again.size)
     @whole_covers_joined(swap, again, there, there.size)
   }
