@@ -14,12 +14,31 @@ pub type Game {
   dealt: Scramble,
   current: Scramble,
   reversals: List<Swap> = [],  // for each of the player's swaps, the one that takes it back
+  // the ball before each of those swaps
+  pub readonly earlier: ProofOnly<List<Ball>> = proof_only([]),
 }
   // However the game goes, the glued units keep the colors that they were dealt with.
   claim @current.ball().keeps_glue_of(@dealt.ball())
+  // The reversals lead back through the earlier balls, to the one that was dealt.
+  claim @reversals.size == @earlier.size
+  claim ball_at(@earlier, @current.ball(), 0) == @dealt.ball()
+  claim every at in 0..@earlier.size {
+    ball_at(@earlier, @current.ball(), at + 1).after(@reversals[at]) == @earlier[at]
+  }
+  // Nothing that the player does changes which ball was dealt.
+  claim every method {
+    identical(@dealt, old @dealt) and @level == old @level and @number == old @number
+  }
+
+// The ball after the player's first `count` swaps.
+spec fn ball_at(earlier: [Ball], current: Ball, count: Int) -> Ball {
+  if 0 <= count < earlier.size { earlier[count] } else { current }
+}
 
 pub fn Game.new(level: Level, number: Size) -> Game {
   claim not result.ball().is_solved() and result.swap_count() == 0
+  claim result.level == level and result.number == number
+  claim result.ball() == dealing.deal(level, number).ball() and result.dealt_ball() == result.ball()
 
   dealt = dealing.deal(level, number)
   Game { level, number, dealt, current: dealt }
@@ -27,11 +46,16 @@ pub fn Game.new(level: Level, number: Size) -> Game {
 
 pub fn Game.ball(self) -> Ball { @current.ball() }
 
+pub spec fn Game.dealt_ball(self) -> Ball { @dealt.ball() }
+
 pub fn Game.swap_count(self) -> Size { @reversals.size }
 
 pub fn Game.swap(edit self, swap: Swap) {
   claim if (old self).ball().after(swap) is some(next) {
-    succeeds and @ball() == next and @swap_count() == (old self).swap_count() + 1
+    succeeds
+      and @ball() == next
+      and @swap_count() == (old self).swap_count() + 1
+      and @earlier == old @earlier + [(old self).ball()]
   } else {
     fails and identical(self, old self)
   }
@@ -40,20 +64,31 @@ pub fn Game.swap(edit self, swap: Swap) {
   if before.refusal(swap) is some(refusal) { fail refusal }
   _ = @current.swap(swap)
   @reversals.push(before.reverse_of(swap))
+  @earlier = proof_only(@earlier + [before])
+  proof before.swap_is_reversible(swap)
 }
 
 // Takes back the player's latest swap, or returns false if there's none.
 pub fn Game.undo(edit self) -> Bool {
+  claim result == ((old self).swap_count() > 0)
+  claim if result {
+    @earlier + [@ball()] == old @earlier and @swap_count() == (old self).swap_count() - 1
+  } else {
+    identical(self, old self)
+  }
+
   reversal = @reversals.pop() else return false
-  if not @current.swap(reversal) { panic("a legal swap can always be taken back") }
+  _ = @current.swap(reversal)
+  @earlier = proof_only(@earlier[..@reversals.size])
   true
 }
 
 pub fn Game.restart(edit self) {
-  claim @ball() == @dealt.ball() and @swap_count() == 0
+  claim @ball() == @dealt_ball() and @swap_count() == 0
 
   @current = @dealt
   @reversals.clear()
+  @earlier = proof_only([])
 }
 
 // The first swap of a way to solve the ball, and how many swaps that way has.
@@ -63,6 +98,7 @@ pub data Hint { swap: Swap, swaps_left: Size }
 // search finds nothing, that way retraces the player's swaps.
 pub fn Game.hint(edit self) -> Hint? {
   claim @ball() == (old self).ball() and @swap_count() == (old self).swap_count()
+  claim @earlier == old @earlier
   claim (result is none) == @ball().is_solved()
   claim if result is some(hint) { @ball().after(hint.swap) is not none }
 
