@@ -248,3 +248,13 @@ pub fn Ball.is_solved(self) -> Bool {
 
   Face.all.all(face => @shows_all_colors(face))
 }
+
+// Whether exactly `count` legal swaps can lead to a solved ball.
+pub spec fn Ball.is_solvable_in(self, count: Int) -> Bool {
+  decreases count
+
+  if count <= 0 { return count == 0 and @is_solved() }
+  any swap: Swap {
+    @after(swap) is some(next) and next.is_solvable_in(count - 1)
+  }
+}

@@ -39,8 +39,10 @@ pub fn Game.new(level: Level, number: Size) -> Game {
   claim not result.ball().is_solved() and result.swap_count() == 0
   claim result.level == level and result.number == number
   claim result.ball() == dealing.deal(level, number).ball() and result.dealt_ball() == result.ball()
+  claim result.ball().is_solvable_in(level.par)
 
   dealt = dealing.deal(level, number)
+  proof dealt.is_solvable()
   Game { level, number, dealt, current: dealt }
 }
 
@@ -50,6 +52,13 @@ pub spec fn Game.dealt_ball(self) -> Ball { @dealt.ball() }
 
 pub fn Game.swap_count(self) -> Size { @reversals.size }
 
+// No play leads to a dead end.
+pub proof fn Game.can_be_won(self) {
+  claim any count: Size { @ball().is_solvable_in(count) }
+
+  @current.is_solvable()
+}
+
 pub fn Game.swap(edit self, swap: Swap) {
   claim if (old self).ball().after(swap) is some(next) {
     succeeds
@@ -58,6 +67,11 @@ pub fn Game.swap(edit self, swap: Swap) {
       and @earlier == old @earlier + [(old self).ball()]
   } else {
     fails and identical(self, old self)
+  }
+
+  // Making the suggested swap takes one off what the next hint may promise.
+  claim if (old self).suggested_swap() == swap {
+    @promised_swaps() == (old self).promised_swaps() - 1
   }
 
   before = @ball()
@@ -94,13 +108,27 @@ pub fn Game.restart(edit self) {
 // The first swap of a way to solve the ball, and how many swaps that way has.
 pub data Hint { swap: Swap, swaps_left: Size }
 
+// The first swap and the length of the shortest solution that the game knows.
+pub spec fn Game.suggested_swap(self) -> Swap? { @current.way_back() }
+pub spec fn Game.promised_swaps(self) -> Int { @current.size() }
+
 // The game keeps the shortest way that it knows, so following hints can't go in circles. If the
 // search finds nothing, that way retraces the player's swaps.
 pub fn Game.hint(edit self) -> Hint? {
   claim @ball() == (old self).ball() and @swap_count() == (old self).swap_count()
   claim @earlier == old @earlier
   claim (result is none) == @ball().is_solved()
-  claim if result is some(hint) { @ball().after(hint.swap) is not none }
+
+  // The hint's swap begins a solution that has just as many swaps as it promises.
+  claim if result is some(hint) {
+    @ball().after(hint.swap) is some(next) and next.is_solvable_in(hint.swaps_left - 1)
+  }
+
+  // Asking never raises the promise, and `swap` claims that following the hint lowers it.
+  claim @promised_swaps() <= (old self).promised_swaps()
+  claim if result is some(hint) {
+    @suggested_swap() == hint.swap and @promised_swaps() == hint.swaps_left
+  }
 
   if @ball().is_solved() { return none }
   if solver.solve(@ball(), min(@current.size() - 1, max_hint_search)) is some(shorter) {

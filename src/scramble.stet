@@ -33,11 +33,32 @@ pub fn Scramble.ball(self) -> Ball { ball_at(@solved, @steps, @steps.size) }
 // The number of swaps that lead back to the solved ball.
 pub fn Scramble.size(self) -> Size { @steps.size }
 
+pub proof fn Scramble.is_solvable(self) {
+  claim @ball().is_solvable_in(@size())
+
+  @leads_back(@steps.size)
+}
+
+proof fn Scramble.leads_back(self, count: Size) {
+  require count <= @steps.size
+  claim ball_at(@solved, @steps, count).is_solvable_in(count)
+
+  if count > 0 {
+    @leads_back(count - 1)
+    prove @steps[count - 1].ball.after(@steps[count - 1].back)
+      == ball_at(@solved, @steps, count - 1)
+  }
+}
+
 // The first of the swaps that lead back, or none if there are none left.
 pub fn Scramble.way_back(self) -> Swap? {
   claim (result is none) == (@size() == 0)
   claim if result is none { @ball().is_solved() }
+  claim if result is some(back) {
+    @ball().after(back) is some(next) and next.is_solvable_in(@size() - 1)
+  }
 
+  proof @leads_back(max(@steps.size - 1, 0))
   @steps.last()?.back
 }
 
