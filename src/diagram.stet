@@ -10,7 +10,7 @@ data Glyph { byte: u8, color: Color? }
 
 // The `marked` units are drawn with # in place of their lines.
 pub fn draw(ball: Ball, marked: [Unit] = [], palette: ColorSupport = :plain) -> List<Text> {
-  paint(layout.cells, ball, marked).chunks(layout.width).map(row => format_row(row, palette))
+  layout.rows.map(row => format_row(paint(row.cells, ball, marked), palette))
 }
 
 fn paint(cells: [Cell], ball: Ball, marked: [Unit]) -> List<Glyph> {
@@ -39,7 +39,8 @@ fn color_of(cell: Cell, ball: Ball) -> Color? {
 
 fn character(cell: Cell, ball: Ball, marked: [Unit]) -> u8 {
   match cell {
-    :fixed(byte) | :digit(_, byte) => byte
+    :fixed(symbol) => symbol
+    :digit(_, digit) => digit
     :letter(unit) => ball.colors[unit].letter
     :beside_label(unit, :left, _) if ball.glued[unit] => '['
     :beside_label(unit, :right, _) if ball.glued[unit] => ']'

@@ -4,18 +4,23 @@
 // half on the right. So the ten units of the rim appear in both halves, in mirror image.
 import ./shape { Corner, Face, Unit }
 
-pub const width = 79
-pub const height = 17
+const width = 79
+const height = 17
 pub const caption_width = 5
 
 // What one character of the diagram is for.
 pub type Cell =
-  | fixed(u8)
-  | stroke(Unit, u8)
-  | digit(Unit, u8)
-  | letter(Unit)                  // the unit's color
-  | beside_label(Unit, Side, u8)  // a mark if the unit has one, and otherwise this character
-  | caption(Face, CaptionColumn)  // part of the line that says which colors the face lacks
+  | fixed(Symbol)
+  | stroke(Unit, Symbol)
+  | digit(Unit, Digit)
+  | letter(Unit)                      // the unit's color
+  | beside_label(Unit, Side, Symbol)  // a mark if the unit has one, and otherwise this character
+  | caption(Face, CaptionColumn)      // part of the line that says which colors the face lacks
+
+pub type Digit = u8 where '0' <= it <= '9'
+
+// A character that can't be mistaken for part of a number, or for a preview's mark.
+pub type Symbol = u8 where ' ' <= it <= '~' and not it.is_digit() and it != '#'
 
 pub type Side = left | right
 pub type CaptionColumn = Int where 0 <= it < caption_width
@@ -73,7 +78,33 @@ table place_of_name(face: Face) -> (Half, Point) {
 }
 
 // The diagram's cells, row by row.
-pub const cells: List<Cell> = lay_out()
+const cells: List<Cell> = lay_out()
+
+// This is a constant, so a layout with a damaged label fails the build.
+pub const rows: List<Row> = cells.chunks(width).map(row => Row { cells: row })
+
+pub data Row { cells: List<Cell> } where every at in 0..@cells.size { is_label_intact(@cells, at) }
+
+// Whether a digit here leads on to a letter, and a letter here follows just its own unit's number.
+fn is_label_intact(row: [Cell], at: Size) -> Bool {
+  match row.get(at) {
+    some(:digit(_, _)) => row.get(at + 1) is some(:digit(_, _) | :letter(_))
+    some(:letter(unit)) => {
+      number = shape.number_of(unit)
+      digit_at(row, at - 1) == number % 10
+        and if number < 10 {
+          digit_at(row, at - 2) is none
+        } else {
+          digit_at(row, at - 2) == number / 10 and digit_at(row, at - 3) is none
+        }
+    }
+    else => true
+  }
+}
+
+fn digit_at(row: [Cell], at: Int) -> Int? {
+  if row.get(at) is some(:digit(_, digit)) { Int(digit - '0') } else { none }
+}
 
 fn lay_out() -> List<Cell> {
   var sheet = Sheet { cells: List.filled(width * height, Cell.fixed(' ')) }

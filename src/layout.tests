@@ -28,3 +28,16 @@ test "each face is drawn as a closed region, inside its own five units" {
   face = each(Face.all)
   expect units_drawn_around(face) == Set.of(face.units())
 }
+
+test "a label that has lost a digit or its letter isn't intact" {
+  label: List<Cell> = [:digit(11, '1'), :digit(11, '2'), :letter(11)]
+  expect is_label_intact(label, each(0..3))
+  expect not is_label_intact(label[1..], 1)
+  expect not is_label_intact(label[..2], 1)
+  expect not is_label_intact([:digit(11, '1'), :digit(1, '2'), :letter(1)], 2)
+}
+
+test "every unit has a line for a preview to mark" {
+  unit = each(shape.all_units)
+  expect cells.any(cell => cell is :stroke(owner, _) and owner == unit)
+}
