@@ -1,16 +1,14 @@
 // Draws a ball as a flattened diagram, by filling in the layout's cells.
 import colors { ColorSupport }
-import extra/tui
 import ./ball { Ball, Color }
+import ./glyphs { Glyph, Printable, format_row }
 import ./layout { Cell }
 import ./shape { Face, Unit }
 
-// One character of the diagram. It has a color if it's part of a unit.
-data Glyph { byte: u8, color: Color? }
-
 // The `marked` units are drawn with # in place of their lines.
 pub fn draw(ball: Ball, marked: [Unit] = [], palette: ColorSupport = :plain) -> List<Text> {
-  layout.rows.map(row => format_row(paint(row.cells, ball, marked), palette))
+  is_colored = palette is not :plain | :no_color
+  layout.rows.map(row => format_row(paint(row.cells, ball, marked), is_colored))
 }
 
 fn paint(cells: [Cell], ball: Ball, marked: [Unit]) -> List<Glyph> {
@@ -37,7 +35,7 @@ fn color_of(cell: Cell, ball: Ball) -> Color? {
   }
 }
 
-fn character(cell: Cell, ball: Ball, marked: [Unit]) -> u8 {
+fn character(cell: Cell, ball: Ball, marked: [Unit]) -> Printable {
   match cell {
     :fixed(symbol) => symbol
     :digit(_, digit) => digit
@@ -54,24 +52,4 @@ fn character(cell: Cell, ball: Ball, marked: [Unit]) -> u8 {
 fn caption(ball: Ball, face: Face) -> Text {
   letters = ball.missing_colors(face).map(color => "{Char(color.letter)}").join("")
   if letters.is_empty() { "" } else { "no {letters}" }
-}
-
-// Plain blue is hard to read on a dark screen, so this uses the bright one.
-table ink(color: Color) -> tui.Color {
-  :red    => :red
-  :green  => :green
-  :blue   => :numbered(12)
-  :yellow => :yellow
-  :purple => :magenta
-}
-
-fn format_row(row: [Glyph], palette: ColorSupport) -> Text {
-  last = row.find_last_where(glyph => glyph.byte != ' ') else return ""
-  runs = row[..last + 1].chunks_by(glyph => glyph.color).map(run => tui.Run {
-    text: run.map(glyph => glyph.byte).utf8_lossy(),
-    style: tui.Style { color: run[0].color.map(ink) else :usual },
-  })
-
-  // Color is the diagram's only style, so without it there's no need for any escape codes.
-  tui.format_runs(runs, if palette == :no_color { :plain } else { palette })
 }
