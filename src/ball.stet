@@ -9,6 +9,9 @@ pub table Color | letter: u8 {
   purple        | 'P'
 }
 
+// A letter is enough to tell a unit's color.
+claim every first: Color, second: Color { (first.letter == second.letter) == (first == second) }
+
 pub type Colors = [Color; unit_count]
 
 pub type Ball { pub readonly colors: Colors, pub readonly glued: [Bool; unit_count] }

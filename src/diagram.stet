@@ -1,14 +1,90 @@
 // Draws a ball as a flattened diagram, by filling in the layout's cells.
 import colors { ColorSupport }
 import ./ball { Ball, Color }
-import ./glyphs { Glyph, Printable, format_row }
-import ./layout { Cell }
+import ./glyphs { Glyph, Printable, format_row, visible }
+import ./layout { Cell, Row }
 import ./shape { Face, Unit }
+
+// Whether the lines, as the player sees them, are a diagram of this ball with just these units
+// marked.
+pub spec fn depicts(lines: [Text], ball: Ball, marked: [Unit]) -> Bool {
+  lines.size == layout.rows.size and every at, row in layout.rows {
+    shows_row(visible(lines[at]), row, ball, marked) and has_true_labels(visible(lines[at]), ball)
+  }
+}
+
+spec fn shows_row(line: [u8], row: Row, ball: Ball, marked: [Unit]) -> Bool {
+  line.size <= row.cells.size
+    and every at, cell in row.cells { shows_cell(line.get(at) else ' ', cell, ball, marked) }
+}
+
+spec fn shows_cell(byte: u8, cell: Cell, ball: Ball, marked: [Unit]) -> Bool {
+  match cell {
+    :letter(unit) => byte == ball.colors[unit].letter
+    :digit(_, digit) => byte == digit
+    :stroke(unit, _) => not byte.is_digit() and (byte == '#') == marked.has(unit)
+    :beside_label(unit, _, _) => not byte.is_digit() and (byte != '#' or marked.has(unit))
+    :fixed(_) | :caption(_, _) => not byte.is_digit() and byte != '#'
+  }
+}
+
+// Whether every number in the line is a unit's, and is followed by the letter of that unit's color.
+// This reads the text alone, so however a unit comes to be shown twice, both places agree.
+spec fn has_true_labels(line: [u8], ball: Ball) -> Bool {
+  every end in 1..=line.size { is_true_label(line, end, ball) }
+}
+
+spec fn is_true_label(line: [u8], end: Int, ball: Ball) -> Bool {
+  if not has_digit_at(line, end - 1) or has_digit_at(line, end) { return true }
+  number = number_before(line, end)
+  1 <= number <= 30 and line.get(end) == ball.colors[number - 1].letter
+}
+
+spec fn has_digit_at(line: [u8], at: Int) -> Bool { 0 <= at < line.size and line[at].is_digit() }
+
+spec fn number_before(line: [u8], end: Int) -> Int {
+  decreases end
+
+  if not has_digit_at(line, end - 1) { return 0 }
+  10 * number_before(line, end - 1) + line[end - 1] - '0'
+}
 
 // The `marked` units are drawn with # in place of their lines.
 pub fn draw(ball: Ball, marked: [Unit] = [], palette: ColorSupport = :plain) -> List<Text> {
+  claim depicts(result, ball, marked)
+
   is_colored = palette is not :plain | :no_color
-  layout.rows.map(row => format_row(paint(row.cells, ball, marked), is_colored))
+  layout.rows.map(row => draw_row(row, ball, marked, is_colored))
+}
+
+fn draw_row(row: Row, ball: Ball, marked: [Unit], is_colored: Bool) -> Text {
+  claim shows_row(visible(result), row, ball, marked) and has_true_labels(visible(result), ball)
+
+  line = format_row(paint(row.cells, ball, marked), is_colored)
+  prove shows_row(visible(line), row, ball, marked)
+  prove every end in 1..=visible(line).size { is_true_label(visible(line), end, ball) } by {
+    label_is_true(visible(line), row, ball, marked, end)
+  }
+
+  line
+}
+
+proof fn label_is_true(line: [u8], row: Row, ball: Ball, marked: [Unit], end: Int) {
+  require shows_row(line, row, ball, marked) and 1 <= end <= line.size
+  claim is_true_label(line, end, ball)
+
+  prove every at: Int {
+    has_digit_at(line, at) == (row.cells.get(at) is some(:digit(_, _)))
+  }
+
+  if has_digit_at(line, end - 1) and not has_digit_at(line, end) {
+    prove layout.is_label_intact(row.cells, end - 1)
+    prove row.cells.get(end) is some(:letter(_))
+    prove layout.is_label_intact(row.cells, end)
+    if row.cells[end] is :letter(unit) {
+      prove number_before(line, end) == unit + 1 by { unfold number_before(line, end) 3 }
+    }
+  }
 }
 
 fn paint(cells: [Cell], ball: Ball, marked: [Unit]) -> List<Glyph> {
@@ -36,6 +112,8 @@ fn color_of(cell: Cell, ball: Ball) -> Color? {
 }
 
 fn character(cell: Cell, ball: Ball, marked: [Unit]) -> Printable {
+  claim shows_cell(result, cell, ball, marked)
+
   match cell {
     :fixed(symbol) => symbol
     :digit(_, digit) => digit
@@ -50,6 +128,12 @@ fn character(cell: Cell, ball: Ball, marked: [Unit]) -> Printable {
 // Says which colors the face lacks, as in "no RG". It always fits, since a ring of five units whose
 // neighbors differ has at least three colors.
 fn caption(ball: Ball, face: Face) -> Text {
-  letters = ball.missing_colors(face).map(color => "{Char(color.letter)}").join("")
+  claim every byte in result.bytes { byte == ' ' or byte.is_letter() }
+  claim every color: Color {
+    result.bytes.has(color.letter) == not ball.shows(face, color)
+  }
+
+  var letters = ""
+  for color in ball.missing_colors(face) { letters.push(color.letter) }
   if letters.is_empty() { "" } else { "no {letters}" }
 }
