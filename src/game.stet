@@ -26,9 +26,7 @@ pub type Game {
     ball_at(@earlier, @current.ball(), at + 1).after(@reversals[at]) == @earlier[at]
   }
   // Nothing that the player does changes which ball was dealt.
-  claim every method {
-    identical(@dealt, old @dealt) and @level == old @level and @number == old @number
-  }
+  claim every method { @has_deal_of(old self) }
 
 // The ball after the player's first `count` swaps.
 spec fn ball_at(earlier: [Ball], current: Ball, count: Int) -> Ball {
@@ -49,6 +47,18 @@ pub fn Game.new(level: Level, number: Size) -> Game {
 pub fn Game.ball(self) -> Ball { @current.ball() }
 
 pub spec fn Game.dealt_ball(self) -> Ball { @dealt.ball() }
+
+pub spec fn Game.has_deal_of(self, other: Game) -> Bool {
+  identical(@dealt, other.dealt) and @level == other.level and @number == other.number
+}
+
+// Every ball that the player's swaps have led through, from the dealt one to the current one.
+pub spec fn Game.history(self) -> [Ball] {
+  claim result.size == @swap_count() + 1
+  claim result[0] == @dealt_ball() and result[@swap_count()] == @ball()
+
+  @earlier + [@ball()]
+}
 
 pub fn Game.swap_count(self) -> Size { @reversals.size }
 

@@ -38,11 +38,45 @@ pub fn Session.greeting(self) -> Text {
 }
 
 pub fn Session.answer(edit self, line: Str) -> Text {
+  // A command does to the game what it says, and a mistake does nothing. Parsing is only tested.
+  claim if commands.parse(line) returns command {
+    is_effect_of(command, old @game, @game) and @has_ended == (old @has_ended or command == :quit)
+  } else {
+    identical(self, old self)
+  }
+
   command = commands.parse(line) catch mistake { return mistake.message }
   @run(command)
 }
 
+// Whether `now` is what the command should make of the game.
+spec fn is_effect_of(command: Command, was: Game, now: Game) -> Bool {
+  match command {
+    :preview(_) | :preview_all(_) | :show | :faces | :help | :quit => identical(now, was)
+    :swap(swap) => if was.ball().after(swap) is some(next) {
+      now.has_deal_of(was) and now.history() == was.history() + [next]
+    } else {
+      identical(now, was)
+    }
+    :hint => now.has_deal_of(was) and now.history() == was.history()
+    :undo => if was.swap_count() > 0 {
+      now.has_deal_of(was) and now.history() + [was.ball()] == was.history()
+    } else {
+      identical(now, was)
+    }
+    :restart => now.has_deal_of(was) and now.history() == [was.dealt_ball()]
+    :new(level, number) => now.level == (level else was.level)
+      and (number is none or number == now.number)
+      and now.swap_count() == 0
+      and not now.ball().is_solved()
+      and now.ball().is_solvable_in(now.level.par)
+  }
+}
+
 fn Session.run(edit self, command: Command) -> Text {
+  claim is_effect_of(command, old @game, @game)
+  claim @has_ended == (old @has_ended or command == :quit)
+
   match command {
     :swap(swap) => @swap(swap)
     :preview(swap) => @preview(swap)
