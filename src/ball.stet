@@ -183,6 +183,13 @@ pub fn Ball.after(self, swap: Swap) -> Ball? {
   Ball { colors, glued: @glued }
 }
 
+// A preview marks the chain, so it marks every unit that the swap changes and no other.
+pub proof fn Ball.chain_is_what_changes(self, swap: Swap, unit: Unit) {
+  claim if @after(swap) is some(next) {
+    @chain(swap).has(unit) == (next.colors[unit] != @colors[unit])
+  }
+}
+
 // Whether the same units are glued as on the earlier ball, and they still have the same colors.
 pub spec fn Ball.keeps_glue_of(self, earlier: Ball) -> Bool {
   @glued == earlier.glued and every unit: Unit {

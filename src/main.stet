@@ -15,6 +15,15 @@ data Options {
 Options is cli.Cli { level as "-l --level", ball as "-b --ball NUMBER" }
 
 fn play(options: Options) {
+  // What the session's claims describe is what's printed.
+  claim before Console.print(text) {
+    if Session.answer called {
+      last Session.answer returned reply and text == reply
+    } else {
+      last Session.greeting returned greeting and text == greeting
+    }
+  }
+
   game = Game(options.level, options.ball else dealing.random_number())
   var session = Session(game, terminal.palette(:output))
   var input = io.stdin()

@@ -1,6 +1,6 @@
 // Answers each of the player's commands with the lines to print.
 import colors { ColorSupport }
-import ./ball { Color, Swap }
+import ./ball { Ball, Color, Swap }
 import ./commands { Command }
 import ./dealing
 import ./diagram
@@ -34,6 +34,8 @@ const help = """
 pub fn Session.new(take game: Game, palette: ColorSupport) -> Session { Session { game, palette } }
 
 pub fn Session.greeting(self) -> Text {
+  claim has_diagram(result, @game.ball(), [])
+
   @board("Make every face show all five colors. Type a unit and a color, or help.")
 }
 
@@ -44,6 +46,8 @@ pub fn Session.answer(edit self, line: Str) -> Text {
   } else {
     identical(self, old self)
   }
+
+  claim if commands.parse(line) returns command { is_reply_to(command, old @game, @game, result) }
 
   command = commands.parse(line) catch mistake { return mistake.message }
   @run(command)
@@ -73,7 +77,30 @@ spec fn is_effect_of(command: Command, was: Game, now: Game) -> Bool {
   }
 }
 
+// Whether the reply draws what it should: the ball as it now is, with marks on just the chain that
+// the previewed or hinted swap would change. The words below the diagram are only tested.
+spec fn is_reply_to(command: Command, was: Game, now: Game, reply: Str) -> Bool {
+  ball = now.ball()
+  match command {
+    :preview(swap) =>
+      swap.color == ball.colors[swap.unit] or has_diagram(reply, ball, ball.chain(swap))
+    :hint => ball.is_solved()
+      or (now.suggested_swap() is some(swap) and has_diagram(reply, ball, ball.chain(swap)))
+    :swap(_) | :undo => now.swap_count() == was.swap_count() or has_diagram(reply, ball, [])
+    :restart | :new(_, _) | :show => has_diagram(reply, ball, [])
+    :preview_all(_) | :faces | :help | :quit => true
+  }
+}
+
+spec fn has_diagram(reply: Str, ball: Ball, marked: [Unit]) -> Bool {
+  any lines: List<Text> {
+    diagram.depicts(lines, ball, marked)
+      and reply.bytes.starts_with(['\n'] + lines.join("\n") + ['\n'])
+  }
+}
+
 fn Session.run(edit self, command: Command) -> Text {
+  claim is_reply_to(command, old @game, @game, result)
   claim is_effect_of(command, old @game, @game)
   claim @has_ended == (old @has_ended or command == :quit)
 
@@ -142,13 +169,16 @@ fn Session.faces(self) -> Text {
 
 // The diagram, with the news and the state of the game below it, where the player is typing.
 fn Session.board(self, news: Str, marked: [Unit] = []) -> Text {
-  var lines: List<Text> = [""] + diagram.draw(@game.ball(), marked, @palette) + [""]
+  claim has_diagram(result, @game.ball(), marked)
+
+  picture = diagram.draw(@game.ball(), marked, @palette)
+  var lines = List<Text>()
   if not news.is_empty() { lines.push(news) }
   lines.push(@verdict())
   lines.push(
     "Ball {@game.number}, {@game.level.name}. Swaps: {@game.swap_count()}. Par: {@game.level.par}."
   )
-  lines.join("\n")
+  "\n{picture.join("\n")}\n\n{lines.join("\n")}"
 }
 
 fn Session.verdict(self) -> Text {
