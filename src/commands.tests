@@ -11,6 +11,25 @@ test "each color goes by its name, and by its letter in the diagram" {
   expect parse("1{Char(color.letter)}") == :swap(pick(1, color))
 }
 
+test "every swap and preview is read as the unit and the color that were typed" {
+  (number, color) = (each(1..=30), each(Color.all))
+  expect parse("{number} {color.name}") == :swap(pick(number, color))
+  expect parse("preview {number} {color.name}") == :preview(pick(number, color))
+}
+
+test parse {
+  "show"    => :show
+  "hint"    => :hint
+  "undo"    => :undo
+  "u"       => :undo
+  "restart" => :restart
+  "faces"   => :faces
+  "help"    => :help
+  "?"       => :help
+  "q"       => :quit
+  "exit"    => :quit
+}
+
 test "a unit has to be on the ball" {
   line = each("0 red", "31 red", "swap", "swap red", "swap -1 red", "99999999999999999999 red")
   expect parse(line) fails :bad_unit

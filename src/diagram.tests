@@ -77,3 +77,25 @@ test "each of the five colors has its own ink, on every kind of color terminal" 
   expect picture.contains("\u{1b}[0;33m 4Y ")
   expect picture.contains("\u{1b}[0;35m 14P ")
 }
+
+test "the caption below each face's name has just the colors that it lacks" (swaps: List<Swap>) {
+  ball = played([], swaps)
+  lines = draw(ball)
+  for face in Face.all {
+    name = "({face.name})"
+    row = lines.find_where(line => line.contains(name)) else panic("every face is named")
+    column = lines[row].cut_text(name).0.size
+    shown = face.numbers.map(number => ball.colors[number - 1].letter)
+    lacking = "RGBYP".bytes.filter(letter => not shown.has(letter)).utf8_lossy()
+    expect lines[row + 1].pad_end(79)[column - 1..column + 4].trim_end()
+      == if lacking.is_empty() { "" } else { "no {lacking}" }
+  }
+}
+
+test "a glued unit has brackets everywhere that it's shown, and no other has" {
+  glued = each(shape.all_units)
+  picture = draw(played([glued], []), shape.all_units[..each(0, 30)]).join("\n")
+  times_shown = if 10 <= glued < 20 { 2 } else { 1 }
+  expect picture.count("[{glued + 1}{Char(helpers.solved_letters[glued])}]") == times_shown
+  expect picture.count("[") == times_shown and picture.count("]") == times_shown
+}

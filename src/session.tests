@@ -1,0 +1,73 @@
+// These check what the proofs leave out: reading the typed line, and the words around the diagram.
+import ./shape { Face }
+
+type Turn = swap(Swap) | preview(Swap) | undo | restart | faces | mistake
+
+// Five units show all five colors unless they repeat one.
+fn modeled_wrong_faces(ball: Ball) -> List<Face> {
+  Face.all.filter(face => Set.of(face.numbers.map(number => ball.colors[number - 1])).size < 5)
+}
+
+const not_in_word = ascii_set_where(byte => byte is not 'a'..='z')
+
+// The faces that are named after `heading`, up to the end of its clause.
+fn faces_after(heading: Str, reply: Str) -> List<Face> {
+  rest = reply.cut_text(heading).1 else return []
+  rest.cut('.').0.cut_text("but").0.split_in(not_in_word).filter_map(word => Face.from_name(word))
+}
+
+fn typed(swap: Swap) -> Text { "{swap.unit + 1} {swap.color.name}" }
+
+test "the printed faces and counts agree with a plain list of balls" (turns: List<Turn>) {
+  game = Game(:easy, 1)
+  var session = Session(game, :plain), balls: List<Ball> = [game.ball()]
+  for turn in turns {
+    ball = balls[balls.size - 1]
+    wrong = modeled_wrong_faces(ball)
+    match turn {
+      :swap(swap) => {
+        reply = session.answer(typed(swap))
+        news = "Swapped {ball.colors[swap.unit].name} and {swap.color.name} along"
+        expect reply.contains(news) == (ball.after(swap) is not none)
+        if ball.after(swap) is some(next) { balls.push(next) }
+      }
+      :preview(swap) => {
+        reply = session.answer("preview {typed(swap)}")
+        then = modeled_wrong_faces(ball.after(swap) else ball)
+        solves = then.is_empty() and not wrong.is_empty()
+        expect reply.contains("would solve the ball") == solves
+        expect solves or faces_after("fix", reply) == wrong.filter(face => not then.has(face))
+        expect faces_after("spoil", reply) == then.filter(face => not wrong.has(face))
+      }
+      :undo => {
+        expect session.answer("undo").contains("Took back a swap.") == (balls.size > 1)
+        balls.truncate(max(balls.size - 1, 1))
+      }
+      :restart => {
+        _ = session.answer("restart")
+        balls.truncate(1)
+      }
+      :faces => {
+        listed = session.answer("faces").lines().filter_map(line => Face.from_name(line[1..2]))
+        expect listed == wrong
+      }
+      :mistake => { expect session.answer("31 red").starts_with("Pick a unit") }
+    }
+
+    board = session.answer("show")
+    now = balls[balls.size - 1]
+    expect board.contains(diagram.draw(now).join("\n"))
+    expect faces_after("Faces still wrong:", board) == modeled_wrong_faces(now)
+    expect board.contains("Solved") == modeled_wrong_faces(now).is_empty()
+    expect board.ends_with("Ball 1, easy. Swaps: {balls.size - 1}. Par: 3.")
+  }
+}
+
+test "the README's three swaps win, and a further one takes the win away" {
+  var session = Session(Game(:easy, 1), :plain)
+  expect not session.answer("2 green").contains("Solved")
+  expect not session.answer("12 yellow").contains("Solved")
+  expect session.answer("24 blue").contains("Solved in 3 swaps, right on par!")
+  expect session.answer("24 purple")
+    .contains("Faces still wrong: i and j.\nBall 1, easy. Swaps: 4.")
+}
