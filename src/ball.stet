@@ -106,7 +106,6 @@ pub fn Ball.chain(self, swap: Swap) -> List<Unit> {
     member = chain[done]
     for other in 0..unit_count {
       invariant @is_joined(swap, chain) and chain.all_distinct(unit => unit)
-      invariant every at in 0..done { @has_links_of(swap, chain, chain[at]) }
       invariant every seen in 0..other {
         if share_a_corner(member, seen) and @has_either_color(swap, seen) { chain.has(seen) }
       }

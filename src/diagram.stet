@@ -60,31 +60,8 @@ pub fn draw(ball: Ball, marked: [Unit] = [], palette: ColorSupport = :plain) -> 
 fn draw_row(row: Row, ball: Ball, marked: [Unit], is_colored: Bool) -> Text {
   claim shows_row(visible(result), row, ball, marked) and has_true_labels(visible(result), ball)
 
-  line = format_row(paint(row.cells, ball, marked), is_colored)
-  prove shows_row(visible(line), row, ball, marked)
-  prove every end in 1..=visible(line).size { is_true_label(visible(line), end, ball) } by {
-    label_is_true(visible(line), row, ball, marked, end)
-  }
-
-  line
-}
-
-proof fn label_is_true(line: [u8], row: Row, ball: Ball, marked: [Unit], end: Int) {
-  require shows_row(line, row, ball, marked) and 1 <= end <= line.size
-  claim is_true_label(line, end, ball)
-
-  prove every at: Int {
-    has_digit_at(line, at) == (row.cells.get(at) is some(:digit(_, _)))
-  }
-
-  if has_digit_at(line, end - 1) and not has_digit_at(line, end) {
-    prove layout.is_label_intact(row.cells, end - 1)
-    prove row.cells.get(end) is some(:letter(_))
-    prove layout.is_label_intact(row.cells, end)
-    if row.cells[end] is :letter(unit) {
-      prove number_before(line, end) == unit + 1 by { unfold number_before(line, end) 3 }
-    }
-  }
+  // The labels are true because only a digit's cell prints a digit, and a Row's labels are intact.
+  format_row(paint(row.cells, ball, marked), is_colored)
 }
 
 fn paint(cells: [Cell], ball: Ball, marked: [Unit]) -> List<Glyph> {

@@ -30,6 +30,7 @@ pub fn format_row(row: [Glyph], is_colored: Bool) -> Text {
   last = row.find_last_where(glyph => glyph.byte != ' ') else return ""
   var line = "", pen: Color? = none
   for at, glyph in row[..last + 1] {
+    // The line shows just the glyphs so far.
     invariant not ends_in_code(line) and visible(line).size == at
     invariant every done in 0..at { visible(line)[done] == row[done].byte }
 

@@ -86,7 +86,7 @@ pub const rows: List<Row> = cells.chunks(width).map(row => Row { cells: row })
 pub data Row { cells: List<Cell> } where every at in 0..@cells.size { is_label_intact(@cells, at) }
 
 // Whether a digit here leads on to a letter, and a letter here follows just its own unit's number.
-pub fn is_label_intact(row: [Cell], at: Size) -> Bool {
+fn is_label_intact(row: [Cell], at: Size) -> Bool {
   match row.get(at) {
     some(:digit(_, _)) => row.get(at + 1) is some(:digit(_, _) | :letter(_))
     some(:letter(unit)) => {

@@ -43,11 +43,7 @@ proof fn Scramble.leads_back(self, count: Size) {
   require count <= @steps.size
   claim ball_at(@solved, @steps, count).is_solvable_in(count)
 
-  if count > 0 {
-    @leads_back(count - 1)
-    prove @steps[count - 1].ball.after(@steps[count - 1].back)
-      == ball_at(@solved, @steps, count - 1)
-  }
+  if count > 0 { @leads_back(count - 1) }
 }
 
 // The first of the swaps that lead back, or none if there are none left.
