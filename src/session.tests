@@ -71,3 +71,12 @@ test "the README's three swaps win, and a further one takes the win away" {
   expect session.answer("24 purple")
     .contains("Faces still wrong: i and j.\nBall 1, easy. Swaps: 4.")
 }
+
+test "a hint on the dealt ball meets par, even after a detour with a hint of its own" {
+  var session = Session(Game(:hard, 278), :plain)
+  for line in ["28 yellow", "21 yellow", "hint", "undo", "undo"] { _ = session.answer(line) }
+
+  reply = session.answer("hint")
+  expect reply.ends_with("Swaps: 0. Par: 8.")
+  expect reply.contains("can be solved in 8 swaps")
+}
