@@ -13,6 +13,7 @@ pub type Game {
   pub readonly number: Size,
   dealt: Scramble,
   current: Scramble,
+  promised: List<Scramble>,    // the solutions behind par and each hint so far
   reversals: List<Swap> = [],  // for each of the player's swaps, the one that takes it back
   // the ball before each of those swaps
   pub readonly earlier: ProofOnly<List<Ball>> = proof_only([]),
@@ -27,6 +28,9 @@ pub type Game {
   }
   // Nothing that the player does changes which ball was dealt.
   claim every method { @has_deal_of(old self) }
+  // Par is the first promise, and no promise is ever dropped.
+  claim @promised.size > 0 and @promised[0].solves(@dealt.ball(), @level.par)
+  claim every method { @promised.starts_with(old @promised) }
 
 // The ball after the player's first `count` swaps.
 spec fn ball_at(earlier: [Ball], current: Ball, count: Int) -> Ball {
@@ -41,7 +45,7 @@ pub fn Game.new(level: Level, number: Size) -> Game {
 
   dealt = dealing.deal(level, number)
   proof dealt.is_solvable()
-  Game { level, number, dealt, current: dealt }
+  Game { level, number, dealt, current: dealt, promised: [dealt] }
 }
 
 pub fn Game.ball(self) -> Ball { @current.ball() }
@@ -140,10 +144,21 @@ pub fn Game.hint(edit self) -> Hint? {
     @suggested_swap() == hint.swap and @promised_swaps() == hint.swaps_left
   }
 
+  // However the player comes back to a ball, its hint is no worse than par or an earlier hint was.
+  claim if result is some(hint) and @ball() == @dealt_ball() { hint.swaps_left <= @level.par }
+  claim if result is some(hint) {
+    every solution in old @promised { not solution.beats(@ball(), hint.swaps_left) }
+  }
+
+  claim if result is some(hint) {
+    @promised[@promised.size - 1].solves(@ball(), hint.swaps_left)
+  }
+
   if @ball().is_solved() { return none }
   if solver.solve(@ball(), min(@current.size() - 1, max_hint_search)) is some(shorter) {
     @current = shorter
   }
 
+  @promised.push(@current)
   Hint { swap: try @current.way_back(), swaps_left: @current.size() }
 }

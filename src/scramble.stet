@@ -33,6 +33,16 @@ pub fn Scramble.ball(self) -> Ball { ball_at(@solved, @steps, @steps.size) }
 // The number of swaps that lead back to the solved ball.
 pub fn Scramble.size(self) -> Size { @steps.size }
 
+// Whether the way back passes through `ball`, with `count` swaps still to go.
+pub spec fn Scramble.solves(self, ball: Ball, count: Int) -> Bool {
+  0 <= count <= @steps.size and ball_at(@solved, @steps, count) == ball
+}
+
+// Whether it passes through `ball` with fewer than `count` swaps to go.
+pub spec fn Scramble.beats(self, ball: Ball, count: Int) -> Bool {
+  any fewer in 0..count { @solves(ball, fewer) }
+}
+
 pub proof fn Scramble.is_solvable(self) {
   claim @ball().is_solvable_in(@size())
 
