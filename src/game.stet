@@ -122,12 +122,12 @@ pub fn Game.restart(edit self) {
 // The first swap of a way to solve the ball, and how many swaps that way has.
 pub data Hint { swap: Swap, swaps_left: Size }
 
-// The first swap and the length of the shortest solution that the game knows.
+// The first swap and the length of the solution that the game holds.
 pub spec fn Game.suggested_swap(self) -> Swap? { @current.way_back() }
 pub spec fn Game.promised_swaps(self) -> Int { @current.size() }
 
-// The game keeps the shortest way that it knows, so following hints can't go in circles. If the
-// search finds nothing, that way retraces the player's swaps.
+// The game keeps its solution until it has a shorter one, so following hints can't go in circles.
+// If the search finds nothing, that solution begins by retracing the player's swaps.
 pub fn Game.hint(edit self) -> Hint? {
   claim @ball() == (old self).ball() and @swap_count() == (old self).swap_count()
   claim @earlier == old @earlier
@@ -155,6 +155,7 @@ pub fn Game.hint(edit self) -> Hint? {
   }
 
   if @ball().is_solved() { return none }
+  @current.shorten_by(@promised)
   if solver.solve(@ball(), min(@current.size() - 1, max_hint_search)) is some(shorter) {
     @current = shorter
   }

@@ -86,3 +86,34 @@ pub fn Scramble.swap(edit self, swap: Swap) -> Bool {
 
   true
 }
+
+// Switches to the shortest way back that any of the others has from this ball, if it's shorter.
+pub fn Scramble.shorten_by(edit self, others: [Scramble]) {
+  claim @ball() == (old self).ball() and @size() <= (old self).size()
+  claim every other in others { not other.beats(@ball(), @size()) }
+
+  ball = @ball()
+  for at, other in others {
+    invariant @ball() == ball and @size() <= (old self).size()
+    invariant every done in 0..at { not others[done].beats(ball, @size()) }
+
+    if other.up_to(ball) is some(shortcut) and shortcut.size() < @size() { self = shortcut }
+  }
+}
+
+// This scramble as it was when it first reached `ball`, or none if it never did.
+fn Scramble.up_to(self, ball: Ball) -> Scramble? {
+  claim if result is some(part) {
+    part.ball() == ball and not @beats(ball, part.size())
+  } else {
+    not @beats(ball, @size() + 1)
+  }
+
+  for count in 0..@steps.size + 1 {
+    if ball_at(@solved, @steps, count) == ball {
+      return Scramble { solved: @solved, steps: @steps[..count] }
+    }
+  }
+
+  none
+}
