@@ -28,6 +28,16 @@ status=0
 [ "$status" = 1 ] || { echo "expected exit code 1, but got $status"; exit 1; }
 expect_text 'folds: "standard input"'
 
+# Output that can't be written ends the game at once, though there's more to read.
+status=0
+yes show | timeout 10 "$PROGRAM" --ball 1 > /dev/full 2> out || status=$?
+[ "$status" = 1 ] || { echo "expected exit code 1, but got $status"; exit 1; }
+expect_text 'folds: "standard output"'
+
+# A reader that leaves, as head does, ends the game quietly.
+yes show | { timeout 10 "$PROGRAM" --ball 1 || echo "exit code $?" >&2; } 2> out | head -n 1 > first
+echo 'exit code 141' | diff - out
+
 # After 100,000 tries at a swap, a hint still finds a short way home, and undo goes all the way back.
 awk 'BEGIN {
   state = 1
