@@ -24,3 +24,5 @@
   output, and the game goes on.
 - The end of the input ends the game as `quit` does, with exit code 0. A bad option exits with 2, and
   input that can't be read with 1. Nothing is saved.
+- Output that can't be written ends the game at once, with exit code 1. If a pipe's reader has left,
+  it ends quietly with 141.

@@ -6,6 +6,8 @@ import ./dealing { Level }
 import ./game { Game }
 import ./session { Session }
 
+const closed_pipe_code = 141  // what a shell reports of any tool whose reader has left
+
 // A coloring puzzle on a paper ball. Type help in the game for its rules and commands.
 data Options {
   level: Level = :easy,  // how well the ball is scrambled and glued
@@ -16,25 +18,28 @@ Options is cli.Cli { level as "-l --level", ball as "-b --ball NUMBER" }
 
 fn play(options: Options) {
   // What the session's claims describe is what's printed.
-  claim before Console.print(text) {
+  claim before io.write_stdout(text) {
     if Session.answer called {
-      last Session.answer returned reply and text == reply
+      last Session.answer returned reply and text == "{reply}\n".bytes
     } else {
-      last Session.greeting returned greeting and text == greeting
+      last Session.greeting returned greeting and text == "{greeting}\n".bytes
     }
   }
 
   game = Game(options.level, options.ball else dealing.random_number())
   var session = Session(game, terminal.palette(:output))
   var input = io.stdin()
-  Console.print(session.greeting())
+  io.write_stdout("{session.greeting()}\n")
   while not session.has_ended and input.read_line() is some(line) {
-    Console.print(session.answer(line.utf8_lossy()))
+    io.write_stdout("{session.answer(line.utf8_lossy())}\n")
   }
 }
 
 fn main() -> u8 {
   options = cli.read<Options>("folds") catch e { return cli.report(e) }
-  play(options) catch e { return io.report(1, "folds: {e}") }
+  play(options) catch e {
+    return if e.reason is :closed { closed_pipe_code } else { io.report(1, "folds: {e}") }
+  }
+
   0
 }
