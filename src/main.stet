@@ -26,6 +26,17 @@ fn play(options: Options) {
     }
   }
 
+  // Each line is answered as it was typed, and the answer is printed before the next is read.
+  claim before Session.answer(_, typed) {
+    last io.Reader.read_line returned some(line) and typed == line.utf8_lossy()
+  }
+
+  claim before io.Reader.read_line(_, _) {
+    Session.answer.calls.size == io.Reader.read_line.calls.size
+      and io.write_stdout.calls.size == 1 + Session.answer.calls.size
+      and last io.write_stdout returned _
+  }
+
   game = Game(options.level, options.ball else dealing.random_number())
   var session = Session(game, terminal.palette(:output))
   var input = io.stdin()
