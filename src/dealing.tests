@@ -40,12 +40,16 @@ fn describe_deal(level: Level, number: Size) -> Text {
 }
 
 // Players share balls by their numbers, so these must never change. The solver decides which
-// scrambles are kept, so an edit there can change them too.
+// scrambles are kept, so an edit there can change them too. A beam of 150 would change hard 55,
+// and one of 300 would change hard 102 and 264.
 test describe_deal {
   :easy, 1       => "PBRBYRYYPGGBPRBGYRPBRGPPYBYRGP [1, 18, 30] 3"
   :easy, 99_999  => "GRBYBPBGPRYPYPYRGBYRRGBPBBRYGP [1, 11, 24] 3"
   :medium, 0     => "RBGYPYGPBRGRYBRYRPGRPGPBYRYGPB [16, 21, 24, 25, 26] 5"
   :medium, 42    => "RYPGPBGGRYGYPRBYBPGPPGPRYRYBGB [10, 12, 14, 23, 24] 5"
   :hard, 42      => "GYRGBRBBPYBYPGRYGPGPPRBRYBGYGR [5, 8, 12, 14, 16, 19, 24] 8"
+  :hard, 55      => "YGBPRBPRGYYGRPBPRBGPPBGPRGYBYB [4, 7, 18, 22, 23, 24, 25] 8"
+  :hard, 102     => "GYBRYRRGPPYPBPRBYRYPRYYBGGBRPB [2, 3, 12, 14, 15, 29, 30] 8"
+  :hard, 264     => "YPGRBGBBYYPRGYRPBPGRGPGYBYBRGP [3, 5, 6, 10, 13, 15, 17] 8"
   :hard, 1 << 56 => "GYRYBPRPPPYPBRYGRYRGGGPBYRBYPB [3, 5, 8, 15, 18, 26, 30] 8"
 }

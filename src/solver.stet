@@ -4,6 +4,7 @@ import ./ball { Ball, Color, Colors, Swap }
 import ./scramble { Scramble }
 import ./shape { Face }
 
+// This search decides which scrambles are dealt, so tuning it changes some numbered balls.
 const beam_width = 200
 
 // A ball that the search has reached, and the reverse of each swap that led there.
