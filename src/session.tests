@@ -80,3 +80,16 @@ test "a hint on the dealt ball meets par, even after a detour with a hint of its
   expect reply.ends_with("Swaps: 0. Par: 8.")
   expect reply.contains("can be solved in 8 swaps")
 }
+
+test "each printed hint previews its own swap, and counts down from par to the win" {
+  level = each(dealing.Level.all)
+  var session = Session(Game(level, 42), :plain)
+  for left in reverse 1..=level.par {
+    reply = session.answer("hint")
+    suggestion = (reply.cut_text("Try ").1 else panic("an unsolved ball has a hint")).cut('.').0
+    promise = if left == 1 { "1 swap" } else { "{left} swaps" }
+    advice = "Try {suggestion}. The ball can be solved in {promise} from here.\n"
+    expect reply.replace(advice, "") == session.answer("preview {suggestion}")
+    expect session.answer(suggestion).contains("Solved") == (left == 1)
+  }
+}
