@@ -1,3 +1,4 @@
+import random
 import ./helpers { pick, played, solved_ball }
 
 expect chain(solved_ball(), pick(1, :yellow)) == "1R"
@@ -20,6 +21,36 @@ test "a chain's description has each of its units once" (earlier: List<Swap>) {
     labels = chain(ball, swap).trim_suffix(" (a loop)").split('-').map(word => copy word)
     expect labels.sorted() == ball.chain(swap).map(unit => label(ball, unit)).sorted()
   }
+}
+
+test "a chain is described in order, and is called a loop just if it has no end" {
+  var rng = random.new(1), loop_sizes = Set<Int>()
+
+  // Random play seldom makes a long loop. The first ball has one around its rim, and the second has
+  // only three colors, so its loops pass through all twenty corners.
+  for letters in ["BYBYPYPPPBGRGRGRGRGRBBBYPPYPBY", "RGRGBGBBBRRGRGRGRBGBBBBGRRGRBG"] {
+    var ball = helpers.try_ball(letters) else panic("its corners are distinct")
+    for _ in 0..100 {
+      swaps = ball.legal_swaps()
+      for swap in swaps {
+        text = chain(ball, swap)
+        units = text.trim_suffix(" (a loop)").split('-').map(word => unit_labeled(word))
+        for at in 1..units.size { expect meet(units[at - 1], units[at]) }
+
+        is_loop = units.all(unit => units.count(other => meet(unit, other)) == 2)
+        expect text.ends_with(" (a loop)") == is_loop
+        if is_loop { loop_sizes.add(units.size) }
+      }
+
+      ball = ball.after(swaps[rng.below(swaps.size)]) else panic("the swap is legal")
+    }
+  }
+
+  expect loop_sizes.has(10) and loop_sizes.has(20)
+}
+
+fn unit_labeled(word: Str) -> Unit {
+  Unit((word[..word.size - 1].to_int() else panic("not a label")) - 1)
 }
 
 test "a preview says which faces the swap would fix and spoil" {
