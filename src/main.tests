@@ -144,6 +144,14 @@ test "new deals the same ball as the options do, and keeps the level unless it's
   })
 }
 
+test "without a number, new doesn't always deal the same ball" with scenarios {
+  with_tool(() => {
+    output = answers("new\nnew\nnew\n")
+    titles = output.lines().filter(line => line.starts_with("Ball ")).map(line => copy line)
+    expect titles.size == 3 and Set.of(titles).size > 1
+  })
+}
+
 // Asks for hints and types what they suggest, until there are none. Returns the swaps as input.
 fn hinted_swaps(arguments: Str) -> Text {
   var input = ""
