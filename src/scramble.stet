@@ -93,10 +93,7 @@ pub fn Scramble.shorten_by(edit self, others: [Scramble]) {
   claim every other in others { not other.beats(@ball(), @size()) }
 
   ball = @ball()
-  for at, other in others {
-    invariant @ball() == ball and @size() <= (old self).size()
-    invariant every done in 0..at { not others[done].beats(ball, @size()) }
-
+  for other in others {
     if other.up_to(ball) is some(shortcut) and shortcut.size() < @size() { self = shortcut }
   }
 }
