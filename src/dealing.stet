@@ -12,6 +12,9 @@ pub table Level | par: Size | glued_units: Size {
   hard          | 8         | 7
 }
 
+// Says which ball is meant, since a level and a number always deal the same one.
+pub data BallId { level: Level, number: Size }
+
 // A number for a ball that the player didn't choose. It's short, so that it's easy to type again.
 pub fn random_number() -> Size { 1 + Random.below(99_999) }
 

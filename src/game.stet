@@ -1,6 +1,6 @@
 // One puzzle as it's being played.
 import ./ball { Ball, Swap }
-import ./dealing { Level }
+import ./dealing { BallId, Level }
 import ./scramble { Scramble }
 import ./solver
 
@@ -47,6 +47,8 @@ pub fn Game.new(level: Level, number: Size) -> Game {
   proof dealt.is_solvable()
   Game { level, number, dealt, current: dealt, promised: [dealt] }
 }
+
+pub fn Game.id(self) -> BallId { BallId { level: @level, number: @number } }
 
 pub fn Game.ball(self) -> Ball { @current.ball() }
 

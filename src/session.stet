@@ -5,10 +5,16 @@ import ./commands { Command }
 import ./dealing
 import ./diagram
 import ./game { Game }
+import ./record { Record }
 import ./shape { Unit }
 import ./wording
 
-pub type Session { game: Game, palette: ColorSupport, pub readonly has_ended: Bool = false }
+pub type Session {
+  game: Game,
+  record: Record,
+  palette: ColorSupport,
+  pub readonly has_ended: Bool = false,
+}
 
 const help = """
   Make every face show all five colors: Red, Green, Blue, Yellow and Purple.
@@ -22,7 +28,8 @@ const help = """
     preview 12 red    mark that chain with #, and say what it would do (p 12r)
     preview 12        list all four chains through unit 12
     faces             list what each wrong face lacks and repeats
-    hint              suggest a swap that leads toward a solution
+    hint              suggest a swap that leads toward a solution; from then
+                      on, a win on this ball counts as one with hints
     undo              take back your last swap (u)
     restart           go back to the ball as it was dealt
     new hard 42       start another ball; the level (easy, medium or hard) and
@@ -31,7 +38,9 @@ const help = """
     help, quit
   """
 
-pub fn Session.new(take game: Game, palette: ColorSupport) -> Session { Session { game, palette } }
+pub fn Session.new(take game: Game, palette: ColorSupport) -> Session {
+  Session { game, record: Record(), palette }
+}
 
 pub fn Session.greeting(self) -> Text {
   claim has_diagram(result, @game.ball(), [])
@@ -155,6 +164,7 @@ fn Session.preview_all(self, unit: Unit) -> Text {
 
 fn Session.hint(edit self) -> Text {
   hint = @game.hint() else return "The ball is already solved."
+  @record.mark_hinted(@game.id())
   ball = @game.ball()
   advice = "Try {shape.number_of(hint.swap.unit)} {hint.swap.color.name}."
   promise = "The ball can be solved in {hint.swaps_left.with_noun("swap", "swaps")} from here."
@@ -184,7 +194,8 @@ fn Session.board(self, news: Str, marked: [Unit] = []) -> Text {
 fn Session.verdict(self) -> Text {
   ball = @game.ball()
   if ball.is_solved() {
-    return "Solved {wording.score(@game.swap_count(), @game.level.par)}! Type new for another ball."
+    score = wording.score(@game.swap_count(), @game.level.par, @record.hinted.has(@game.id()))
+    return "Solved {score}! Type new for another ball."
   }
 
   "Faces still wrong: {wording.face_names(ball.wrong_faces())}."

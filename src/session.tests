@@ -93,3 +93,23 @@ test "each printed hint previews its own swap, and counts down from par to the w
     expect session.answer(suggestion).contains("Solved") == (left == 1)
   }
 }
+
+// The answer to the last of these lines, in a game that starts on easy ball 1.
+fn last_answer(lines: Str) -> Text {
+  var session = Session(Game(:easy, 1), :plain), reply = ""
+  for line in lines.split(',') { reply = session.answer(line) }
+  reply
+}
+
+const win = "2g,12y,24b"
+
+test "a ball stays hinted through undo, restart, and leaving it and coming back" {
+  before = each("hint", "6g,hint,undo", "hint,6g,restart", "hint,new 1", "hint,new 2,new 1")
+  expect last_answer("{before},{win}")
+    .contains("\nSolved in 3 swaps, right on par, with hints! Type new for another ball.\n")
+}
+
+test "a hint on another ball or on a solved one doesn't count, and nor does a preview" {
+  before = each("new 2,hint,new 1", "new medium 1,hint,new easy 1", "{win},hint,restart", "p 2g")
+  expect last_answer("{before},{win}").contains("Solved in 3 swaps, right on par! Type new")
+}

@@ -69,13 +69,13 @@ pub fn face_fault(ball: Ball, face: Face) -> Text {
   "({face.name}) {labels}  lacks {listed(lacking)}; repeats {listed(repeated)}"
 }
 
-// As in "in 4 swaps, 1 over par".
-pub fn score(swaps: Size, par: Size) -> Text {
+// As in "in 4 swaps, 1 over par, with hints".
+pub fn score(swaps: Size, par: Size, is_hinted: Bool = false) -> Text {
   standing = match (swaps - par).sign() {
     0 => "right on par"
     1 => "{swaps - par} over par"
     else => "{par - swaps} under par"
   }
 
-  "in {swaps.with_noun("swap", "swaps")}, {standing}"
+  "in {swaps.with_noun("swap", "swaps")}, {standing}{if is_hinted { ", with hints" } else { "" }}"
 }

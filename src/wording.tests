@@ -78,6 +78,7 @@ expect score(1, 3) == "in 1 swap, 2 under par"
 expect score(3, 3) == "in 3 swaps, right on par"
 expect score(5, 3) == "in 5 swaps, 2 over par"
 expect score(7, 8) == "in 7 swaps, 1 under par"
+expect score(3, 3, is_hinted: true) == "in 3 swaps, right on par, with hints"
 
 test "a chain that closes is called a loop" {
   // Red and green alternate around the eight units that surround faces a and b.
