@@ -11,6 +11,7 @@ pub type Command =
   | undo
   | restart
   | new(Level?, Size?)
+  | record
   | show
   | faces
   | help
@@ -32,6 +33,7 @@ pub fn parse(line: Str) -> Command {
     ["undo"] | ["u"] => :undo
     ["restart"] => :restart
     ["new", ..] => parse_new(words[1..])
+    ["record"] => :record
     ["faces"] => :faces
     ["help"] | ["?"] => :help
     ["quit"] | ["q"] | ["exit"] => :quit

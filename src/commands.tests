@@ -23,6 +23,7 @@ test parse {
   "undo"    => :undo
   "u"       => :undo
   "restart" => :restart
+  "record"  => :record
   "faces"   => :faces
   "help"    => :help
   "?"       => :help

@@ -1,18 +1,52 @@
 // What's remembered of each ball after the player has left it.
 import ./dealing { BallId }
 
-pub type Record { pub readonly hinted: Set<BallId> = Set() }
-  // A ball that's hinted stays so.
-  claim every method {
-    every id in old @hinted { @hinted.has(id) }
-  }
+pub data Win { swaps: Size, has_hints: Bool }
 
-pub fn Record.new() -> Record { Record {} }
+// The player's best win for each ball, and the balls that a hint has suggested a swap for.
+pub type Record { pub readonly wins: Map<BallId, Win>, pub readonly hinted: Set<BallId> }
+  claim every method { @keeps(old self) }
+
+// Whether no win has been lost or made worse since then, and every hinted ball is still hinted.
+pub spec fn Record.keeps(self, earlier: Record) -> Bool {
+  (every id, was in earlier.wins { @wins.get(id) is some(now) and is_no_worse(now, was) })
+    and every id in earlier.hinted { @hinted.has(id) }
+}
+
+pub spec fn is_no_worse(win: Win, other: Win) -> Bool {
+  (other.has_hints and not win.has_hints)
+    or (win.has_hints == other.has_hints and win.swaps <= other.swaps)
+}
+
+fn Win.beats(self, other: Win) -> Bool {
+  if @has_hints == other.has_hints { @swaps < other.swaps } else { other.has_hints }
+}
+
+pub fn Record.new() -> Record { Record { wins: Map(), hinted: Set() } }
 
 pub fn Record.mark_hinted(edit self, id: BallId) {
+  claim identical(@wins, old @wins)
   claim every other: BallId {
     @hinted.has(other) == (other == id or (old @hinted).has(other))
   }
 
   @hinted.add(id)
+}
+
+// Enters a win that the player has just made, unless the ball has one that's as good.
+pub fn Record.enter(edit self, id: BallId, swaps: Size) {
+  claim @has_entered(old self, id, swaps)
+
+  win = Win { swaps, has_hints: @hinted.has(id) }
+  if @wins.get(id) is some(best) and not win.beats(best) { return }
+  @wins[id] = win
+}
+
+// Whether this is the earlier record, with the better of its win for the ball and the new one.
+pub spec fn Record.has_entered(self, earlier: Record, id: BallId, swaps: Size) -> Bool {
+  win = Win { swaps, has_hints: earlier.hinted.has(id) }
+  best = if earlier.wins.get(id) is some(was) and is_no_worse(was, win) { was } else { win }
+  @wins.get(id) == best
+    and (every other: BallId { other == id or @wins.get(other) == earlier.wins.get(other) })
+    and identical(@hinted, earlier.hinted)
 }

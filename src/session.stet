@@ -34,6 +34,8 @@ const help = """
     restart           go back to the ball as it was dealt
     new hard 42       start another ball; the level (easy, medium or hard) and
                       the ball's number are both optional
+    record            list your best win for each ball; one without hints beats
+                      any with hints, and otherwise fewer swaps is better
     show              draw the ball again (an empty line does too)
     help, quit
   """
@@ -65,7 +67,7 @@ pub fn Session.answer(edit self, line: Str) -> Text {
 // Whether `now` is what the command should make of the game.
 spec fn is_effect_of(command: Command, was: Game, now: Game) -> Bool {
   match command {
-    :preview(_) | :preview_all(_) | :show | :faces | :help | :quit => identical(now, was)
+    :preview(_) | :preview_all(_) | :record | :show | :faces | :help | :quit => identical(now, was)
     :swap(swap) => if was.ball().after(swap) is some(next) {
       now.has_deal_of(was) and now.history() == was.history() + [next]
     } else {
@@ -97,7 +99,7 @@ spec fn is_reply_to(command: Command, was: Game, now: Game, reply: Str) -> Bool 
       or (now.suggested_swap() is some(swap) and has_diagram(reply, ball, ball.chain(swap)))
     :swap(_) | :undo => now.swap_count() == was.swap_count() or has_diagram(reply, ball, [])
     :restart | :new(_, _) | :show => has_diagram(reply, ball, [])
-    :preview_all(_) | :faces | :help | :quit => true
+    :preview_all(_) | :record | :faces | :help | :quit => true
   }
 }
 
@@ -131,6 +133,7 @@ fn Session.run(edit self, command: Command) -> Text {
       @game = Game(level else @game.level, number else dealing.random_number())
       @board("Here's a new ball.")
     }
+    :record => wording.record_list(@record)
     :show => @board("")
     :faces => @faces()
     :help => help
@@ -144,6 +147,7 @@ fn Session.run(edit self, command: Command) -> Text {
 fn Session.swap(edit self, swap: Swap) -> Text {
   before = @game.ball()
   @game.swap(swap) catch reason { return wording.refusal(before, swap, reason) }
+  if @game.ball().is_solved() { @record.enter(@game.id(), @game.swap_count()) }
   first = before.colors[swap.unit]
   @board("Swapped {first.name} and {swap.color.name} along {wording.chain(before, swap)}.")
 }
@@ -195,7 +199,7 @@ fn Session.verdict(self) -> Text {
   ball = @game.ball()
   if ball.is_solved() {
     score = wording.score(@game.swap_count(), @game.level.par, @record.hinted.has(@game.id()))
-    return "Solved {score}! Type new for another ball."
+    return "Solved in {score}! Type new for another ball."
   }
 
   "Faces still wrong: {wording.face_names(ball.wrong_faces())}."

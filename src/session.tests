@@ -113,3 +113,25 @@ test "a hint on another ball or on a solved one doesn't count, and nor does a pr
   before = each("new 2,hint,new 1", "new medium 1,hint,new easy 1", "{win},hint,restart", "p 2g")
   expect last_answer("{before},{win}").contains("Solved in 3 swaps, right on par! Type new")
 }
+
+test "a win is entered when it's made, and later hints and swaps leave it alone" {
+  after = each("show", "24p", "undo", "restart", "new 2", "24p,hint,undo", "undo,hint,24b")
+  expect last_answer("{win},{after},record")
+    == "easy 1: 3 swaps, right on par\nBalls solved: 1. Without hints: 1."
+}
+
+test "a ball that's only been played or hinted isn't in the record" {
+  expect last_answer("hint,2g,12y,p 24b,record") == "Balls solved: 0. Without hints: 0."
+}
+
+test "the ticket's long sitting keeps the best win for each of its four balls" {
+  hard = "new hard 102,7b,4y,19b,10g,16y,4p,23g"
+  twice = "new 1,2g,2b,2g,24b,12y,restart,hint,2g,24b,12y"
+  expect last_answer("{hard},new easy 10,14b,29g,2p,{twice},new 2,19y,21y,22p,record") == """
+    easy 1: 5 swaps, 2 over par
+    easy 2: 3 swaps, right on par
+    easy 10: 3 swaps, right on par
+    hard 102: 7 swaps, 1 under par
+    Balls solved: 4. Without hints: 4.
+    """
+}

@@ -1,5 +1,6 @@
 // The sentences that describe chains and faces to the player.
 import ./ball { Ball, Color, Refusal, Swap }
+import ./record { Record }
 import ./shape { Face, Unit, meet, number_of }
 
 // Joins words as in "a, b and c".
@@ -69,7 +70,7 @@ pub fn face_fault(ball: Ball, face: Face) -> Text {
   "({face.name}) {labels}  lacks {listed(lacking)}; repeats {listed(repeated)}"
 }
 
-// As in "in 4 swaps, 1 over par, with hints".
+// As in "4 swaps, 1 over par, with hints".
 pub fn score(swaps: Size, par: Size, is_hinted: Bool = false) -> Text {
   standing = match (swaps - par).sign() {
     0 => "right on par"
@@ -77,5 +78,18 @@ pub fn score(swaps: Size, par: Size, is_hinted: Bool = false) -> Text {
     else => "{par - swaps} under par"
   }
 
-  "in {swaps.with_noun("swap", "swaps")}, {standing}{if is_hinted { ", with hints" } else { "" }}"
+  "{swaps.with_noun("swap", "swaps")}, {standing}{if is_hinted { ", with hints" } else { "" }}"
+}
+
+// A line for each win, by level and then by number, and a line of totals.
+pub fn record_list(record: Record) -> Text {
+  entries = record.wins.entry_list().sorted_by(entry => (Int(entry.key.level), entry.key.number))
+  var text = ""
+  for entry in entries {
+    (id, win) = (entry.key, entry.value)
+    text.add("{id.level.name} {id.number}: {score(win.swaps, id.level.par, win.has_hints)}\n")
+  }
+
+  unaided = entries.count(entry => not entry.value.has_hints)
+  "{text}Balls solved: {entries.size}. Without hints: {unaided}."
 }

@@ -1,4 +1,5 @@
 import random
+import ./dealing
 import ./helpers { pick, played, solved_ball }
 
 expect chain(solved_ball(), pick(1, :yellow)) == "1R"
@@ -74,14 +75,32 @@ test "a face may lack two colors" {
     == "(e)  4G  9P 17G 18P 10Y  lacks red and blue; repeats green and purple"
 }
 
-expect score(1, 3) == "in 1 swap, 2 under par"
-expect score(3, 3) == "in 3 swaps, right on par"
-expect score(5, 3) == "in 5 swaps, 2 over par"
-expect score(7, 8) == "in 7 swaps, 1 under par"
-expect score(3, 3, is_hinted: true) == "in 3 swaps, right on par, with hints"
+expect score(1, 3) == "1 swap, 2 under par"
+expect score(3, 3) == "3 swaps, right on par"
+expect score(5, 3) == "5 swaps, 2 over par"
+expect score(7, 8) == "7 swaps, 1 under par"
+expect score(3, 3, is_hinted: true) == "3 swaps, right on par, with hints"
 
 test "a chain that closes is called a loop" {
   // Red and green alternate around the eight units that surround faces a and b.
   ball = helpers.try_ball("BRGRGRGBBBGRBYPYPYPBBPBBYYRYPR") else panic("its corners are distinct")
   expect chain(ball, pick(2, :green)) == "6R-5G-4R-3G-2R-7G-12R-11G (a loop)"
+}
+
+test "the record is listed by level and then by number, with its totals" {
+  var record = Record()
+  expect record_list(record) == "Balls solved: 0. Without hints: 0."
+
+  record.enter(dealing.BallId { level: :hard, number: 1 }, 7)
+  record.enter(dealing.BallId { level: :easy, number: 10 }, 3)
+  record.enter(dealing.BallId { level: :medium, number: 0 }, 5)
+  record.mark_hinted(dealing.BallId { level: :easy, number: 2 })
+  record.enter(dealing.BallId { level: :easy, number: 2 }, 4)
+  expect record_list(record) == """
+    easy 2: 4 swaps, 1 over par, with hints
+    easy 10: 3 swaps, right on par
+    medium 0: 5 swaps, right on par
+    hard 1: 7 swaps, 1 under par
+    Balls solved: 4. Without hints: 3.
+    """
 }
