@@ -11,6 +11,7 @@ pub type Command =
   | undo
   | restart
   | new(Level?, Size?)
+  | next(Level?)
   | record
   | show
   | faces
@@ -22,6 +23,7 @@ pub table Mistake | message: Str {
   bad_unit        | "Pick a unit by its number, from 1 to 30."
   bad_color       | "Name one color after the unit: red, green, blue, yellow or purple, or its letter."
   bad_new         | "After new, you can name a level (easy, medium or hard) and a ball's number."
+  bad_next        | "After next, you can name a level (easy, medium or hard)."
 }
 
 pub fn parse(line: Str) -> Command {
@@ -33,6 +35,9 @@ pub fn parse(line: Str) -> Command {
     ["undo"] | ["u"] => :undo
     ["restart"] => :restart
     ["new", ..] => parse_new(words[1..])
+    ["next"] => :next(none)
+    ["next", word] if Level.from_name(word) is some(level) => :next(level)
+    ["next", ..] => fail Mistake.bad_next
     ["record"] => :record
     ["faces"] => :faces
     ["help"] | ["?"] => :help

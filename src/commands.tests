@@ -48,6 +48,9 @@ test "new takes a level, a number, both or neither" {
 }
 
 expect parse(each("new brutal", "new -1", "new 1 2", "new easy hard")) fails :bad_new
+expect parse("NEXT") == :next(none)
+expect parse("next hard") == :next(:hard)
+expect parse(each("next 3", "next brutal", "next hard 3", "next easy hard")) fails :bad_next
 expect parse("preview 3 blue") == :preview(pick(3, :blue))
 expect parse("p 3p") == :preview(pick(3, :purple))
 expect parse("p 3") == :preview_all(2)

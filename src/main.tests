@@ -105,7 +105,7 @@ test "help gives the rules and every command, and leaves the game alone" with sc
     expect help.starts_with("Make every face show all five colors: Red, Green, Blue, Yellow")
     for command in [
       "12 red", "preview 12 red", "preview 12", "faces", "hint", "undo", "restart", "new hard 42",
-      "record", "show", "help, quit",
+      "next hard", "record", "show", "help, quit",
     ] {
       expect help.contains("\n  {command}")
     }

@@ -1,5 +1,5 @@
 // What's remembered of each ball after the player has left it.
-import ./dealing { BallId }
+import ./dealing { BallId, Level }
 
 pub data Win { swaps: Size, has_hints: Bool }
 
@@ -49,4 +49,24 @@ pub spec fn Record.has_entered(self, earlier: Record, id: BallId, swaps: Size) -
   @wins.get(id) == best
     and (every other: BallId { other == id or @wins.get(other) == earlier.wins.get(other) })
     and identical(@hinted, earlier.hinted)
+}
+
+// The number of the ball that `next` deals to a player who is on the `current` one.
+pub fn Record.next_number(self, level: Level, current: BallId) -> Size {
+  claim @is_next(level, result, current)
+
+  var number: Size = 1
+  while @wins.has(BallId { level, number }) or BallId { level, number } == current { number += 1 }
+  number
+}
+
+// Whether this is the level's lowest ball, from 1 up, that's neither won nor the current one.
+pub spec fn Record.is_next(self, level: Level, number: Size, current: BallId) -> Bool {
+  number >= 1
+    and @is_open(BallId { level, number }, current)
+    and every lower in 1..number { not @is_open(BallId { level, number: lower }, current) }
+}
+
+spec fn Record.is_open(self, id: BallId, current: BallId) -> Bool {
+  id != current and not @wins.has(id)
 }

@@ -2,7 +2,7 @@
 import colors { ColorSupport }
 import ./ball { Ball, Color, Swap }
 import ./commands { Command }
-import ./dealing
+import ./dealing { Level }
 import ./diagram
 import ./game { Game }
 import ./record { Record }
@@ -34,6 +34,8 @@ const help = """
     restart           go back to the ball as it was dealt
     new hard 42       start another ball; the level (easy, medium or hard) and
                       the ball's number are both optional
+    next hard         start the lowest-numbered other ball that isn't in your
+                      record; the level is optional
     record            list your best win for each ball; one without hints beats
                       any with hints, and otherwise fewer swaps is better
     show              draw the ball again (an empty line does too)
@@ -80,12 +82,17 @@ spec fn is_effect_of(command: Command, was: Game, now: Game) -> Bool {
       identical(now, was)
     }
     :restart => now.has_deal_of(was) and now.history() == [was.dealt_ball()]
-    :new(level, number) => now.level == (level else was.level)
-      and (number is none or number == now.number)
-      and now.swap_count() == 0
-      and not now.ball().is_solved()
-      and now.ball().is_solvable_in(now.level.par)
+    :new(level, number) =>
+      is_fresh(now, level else was.level) and (number is none or number == now.number)
+    :next(level) => is_fresh(now, level else was.level)
   }
+}
+
+spec fn is_fresh(game: Game, level: Level) -> Bool {
+  game.level == level
+    and game.swap_count() == 0
+    and not game.ball().is_solved()
+    and game.ball().is_solvable_in(level.par)
 }
 
 // Whether the reply draws what it should: the ball as it now is, with marks on just the chain that
@@ -98,7 +105,7 @@ spec fn is_reply_to(command: Command, was: Game, now: Game, reply: Str) -> Bool 
     :hint => ball.is_solved()
       or (now.suggested_swap() is some(swap) and has_diagram(reply, ball, ball.chain(swap)))
     :swap(_) | :undo => now.swap_count() == was.swap_count() or has_diagram(reply, ball, [])
-    :restart | :new(_, _) | :show => has_diagram(reply, ball, [])
+    :restart | :new(_, _) | :next(_) | :show => has_diagram(reply, ball, [])
     :preview_all(_) | :record | :faces | :help | :quit => true
   }
 }
@@ -129,9 +136,10 @@ fn Session.run(edit self, command: Command) -> Text {
       @game.restart()
       @board("Back to the ball as it was dealt.")
     }
-    :new(level, number) => {
-      @game = Game(level else @game.level, number else dealing.random_number())
-      @board("Here's a new ball.")
+    :new(level, number) => @deal(level else @game.level, number else dealing.random_number())
+    :next(named) => {
+      level = named else @game.level
+      @deal(level, @record.next_number(level, @game.id()))
     }
     :record => wording.record_list(@record)
     :show => @board("")
@@ -142,6 +150,11 @@ fn Session.run(edit self, command: Command) -> Text {
       "Goodbye."
     }
   }
+}
+
+fn Session.deal(edit self, level: Level, number: Size) -> Text {
+  @game = Game(level, number)
+  @board("Here's a new ball.")
 }
 
 fn Session.swap(edit self, swap: Swap) -> Text {

@@ -135,3 +135,26 @@ test "the ticket's long sitting keeps the best win for each of its four balls" {
     Balls solved: 4. Without hints: 4.
     """
 }
+
+// The level and the number of the ball that's in play after these lines.
+fn ball_after(lines: Str) -> Text {
+  title = last_answer("{lines},show").cut_text("\nBall ").1 else panic("a board has a title")
+  copy title.cut('.').0
+}
+
+test ball_after {
+  "next"                         => "2, easy"
+  "next,next"                    => "1, easy"
+  "new 0,next"                   => "1, easy"
+  "hint,new 7,next"              => "1, easy"
+  "2g,12y,24b,new 7,next"        => "2, easy"
+  "2g,12y,24b,next,next"         => "3, easy"
+  "2g,12y,24b,next medium"       => "1, medium"
+  "next medium,next"             => "2, medium"
+  "new 2,19y,21y,22p,next"       => "1, easy"
+  "new 2,19y,21y,22p,new 1,next" => "3, easy"
+  "next 3"                       => "1, easy"
+}
+
+expect last_answer("2g,next hard") == last_answer("2g,new hard 1")
+expect last_answer("next 3") == "After next, you can name a level (easy, medium or hard)."
