@@ -1,7 +1,7 @@
 // One puzzle as it's being played.
 import ./ball { Ball, Swap }
 import ./dealing { BallId, Level }
-import ./scramble { Scramble }
+import ./scramble { SavedScramble, Scramble }
 import ./solver
 
 // This bounds the time that a hint takes. The search usually solves even a well-mixed ball in 15
@@ -164,4 +164,35 @@ pub fn Game.hint(edit self) -> Hint? {
 
   @promised.push(@current)
   Hint { swap: try @current.way_back(), swaps_left: @current.size() }
+}
+
+// A game as it's saved. It has the solutions that the game holds, since later hints depend on them.
+pub data SavedGame {
+  id: BallId,
+  reversals: List<Swap>,
+  current: SavedScramble,
+  hints: List<SavedScramble>,
+}
+
+pub fn Game.saved(self) -> SavedGame {
+  hints = @promised[1..].map(solution => solution.saved())
+  SavedGame { id: @id(), reversals: @reversals, current: @current.saved(), hints }
+}
+
+// Returns none unless legal swaps lead from the numbered ball to the saved one.
+pub fn Game.restore(saved: SavedGame) -> Game? {
+  dealt = dealing.deal(saved.id.level, saved.id.number)
+  current = try Scramble.restore(saved.current)
+  var promised: List<Scramble> = [dealt]
+  for hint in saved.hints { promised.push(try Scramble.restore(hint)) }
+
+  var ball = current.ball(), earlier: ProofOnly<List<Ball>> = proof_only([])
+  for reversal in reverse saved.reversals {
+    ball = try ball.after(reversal)
+    earlier = proof_only([ball] + earlier)
+  }
+
+  if ball != dealt.ball() { return none }
+  BallId { level, number } = saved.id
+  Game { level, number, dealt, current, promised, reversals: saved.reversals, earlier }
 }

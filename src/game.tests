@@ -1,4 +1,5 @@
 import random
+import ./helpers { pick }
 
 test "a refused swap changes nothing, and isn't counted" {
   var game = Game(:easy, 1)
@@ -50,4 +51,49 @@ test "following hints solves the ball in no more swaps than they promise" {
   }
 
   expect game.ball().is_solved()
+}
+
+type Move = swap(Swap) | undo | restart | hint
+type Moves = List<Move> where it.size <= 20
+
+test "a saved game is restored with its swaps and all the solutions behind its hints" (
+  moves: Moves,
+) {
+  set_time_limit(120s)  // Each hint is a search.
+  var game = Game(:easy, 1)
+  for move in moves {
+    match move {
+      :swap(swap) => game.swap(swap) catch _ {}
+      :undo => _ = game.undo()
+      :restart => game.restart()
+      :hint => _ = game.hint()
+    }
+  }
+
+  restored = Game.restore(game.saved()) else panic("a game that was played can be restored")
+  expect restored.id() == game.id() and restored.reversals == game.reversals
+  expect restored.dealt == game.dealt and restored.current == game.current
+  expect restored.promised == game.promised
+}
+
+test "a game that legal swaps couldn't have reached isn't restored" {
+  var game = Game(:easy, 1)
+  game.swap(pick(2, :green))
+  _ = game.hint()
+  var saved = game.saved()
+  expect Game.restore(saved) is not none
+
+  match each(0..9) {
+    0 => saved.id.number = 2
+    1 => saved.id.level = :medium
+    2 => saved.reversals.clear()
+    3 => saved.reversals.push(pick(1, :red))  // Unit 1 is glued.
+    4 => saved.current.swaps.clear()          // That's a solved ball, after one swap.
+    5 => saved.current.glued[0] = false
+    6 => saved.current.colors[1] = saved.current.colors[0]
+    7 => saved.hints[0].swaps.push(pick(1, :red))
+    else => saved.hints[0].colors = game.ball().colors  // This solution doesn't solve it.
+  }
+
+  expect Game.restore(saved) is none
 }

@@ -1,6 +1,7 @@
 // A ball together with the reason why it can be solved: the legal swaps that led to it from a
 // solved one.
-import ./ball { Ball, Swap }
+import ./ball { Ball, Colors, Swap }
+import ./shape { unit_count }
 
 // One swap away from the solved ball, and the swap that takes it back.
 data Step { ball: Ball, forward: Swap, back: Swap }
@@ -113,4 +114,26 @@ fn Scramble.up_to(self, ball: Ball) -> Scramble? {
   }
 
   none
+}
+
+// A scramble as it's saved: the solved ball and the swaps, without the balls that they led through.
+pub data SavedScramble { colors: Colors, glued: [Bool; unit_count], swaps: List<Swap> }
+
+pub fn Scramble.saved(self) -> SavedScramble {
+  swaps = @steps.map(step => step.forward)
+  SavedScramble { colors: @solved.colors, glued: @solved.glued, swaps }
+}
+
+// Returns none unless the ball is solved and every swap is legal.
+pub fn Scramble.restore(saved: SavedScramble) -> Scramble? {
+  solved = try Ball.of(saved.colors, saved.glued)
+  if not solved.is_solved() { return none }
+
+  var steps = List<Step>()
+  for swap in saved.swaps {
+    before = ball_at(solved, steps, steps.size)
+    steps.push(Step { ball: try before.after(swap), forward: swap, back: before.reverse_of(swap) })
+  }
+
+  Scramble { solved, steps }
 }
