@@ -1,4 +1,5 @@
 // What's remembered of each ball after the player has left it.
+import bytes { Bytes }
 import ./dealing { BallId, Level }
 
 pub data Win { swaps: Size, has_hints: Bool }
@@ -6,6 +7,8 @@ pub data Win { swaps: Size, has_hints: Bool }
 // The player's best win for each ball, and the balls that a hint has suggested a swap for.
 pub type Record { pub readonly wins: Map<BallId, Win>, pub readonly hinted: Set<BallId> }
   claim every method { @keeps(old self) }
+
+pub Record is Bytes
 
 // Whether no win has been lost or made worse since then, and every hinted ball is still hinted.
 pub spec fn Record.keeps(self, earlier: Record) -> Bool {

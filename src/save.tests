@@ -1,0 +1,49 @@
+import ./dealing { BallId }
+import ./helpers { pick }
+
+// Easy ball 1 after a hint and a swap, with a win on each of two other balls.
+fn sample() -> (Game, Record) {
+  var game = Game(:easy, 1), record = Record()
+  record.enter(BallId { level: :hard, number: 102 }, 7)
+  record.mark_hinted(BallId { level: :easy, number: 2 })
+  record.enter(BallId { level: :easy, number: 2 }, 4)
+  _ = game.hint()
+  record.mark_hinted(game.id())
+  game.swap(pick(2, :green))
+  (game, record)
+}
+
+test "a save reads back as the game and the record that were written" {
+  (game, record) = sample()
+  (read_game, read_record) = decode(encode(game, record))
+  expect read_game.saved() == game.saved() and read_record == record
+}
+
+test "a save that's cut short, added to or changed in any bit is refused" {
+  (game, record) = sample()
+  whole = encode(game, record)
+  expect decode(whole + [0]) fails :not_whole
+  for at in 0..whole.size {
+    expect decode(whole[..at]) fails :not_whole
+    for bit in 0..8 {
+      var changed = copy whole
+      changed[at] ^= 1 << bit
+      expect decode(changed) fails :not_whole
+    }
+  }
+}
+
+fn with_checksum(body: [u8]) -> List<u8> {
+  concat([signature, body, crc.crc32(0, body).le_bytes()])
+}
+
+test "a right checksum doesn't pass a game that belongs to another ball" {
+  (game, record) = sample()
+  var saved = game.saved()
+  saved.id.number = 2
+  expect decode(with_checksum(bytes.encode(Save { game: saved, record }))) fails :unreachable
+}
+
+test "nor does it pass other bytes" (body: List<u8>) {
+  expect decode(with_checksum(body)) fails :not_whole
+}
