@@ -1,0 +1,118 @@
+// A save file that one running game has to itself.
+//
+// The lock is on the file and not on a name beside it, so it holds through a link, leaves nothing
+// behind and ends with the process. A save replaces the file, so the new one is locked before it
+// gets the name. `io.save` can't do that, which is why this module uses the Disk port itself.
+import file_details
+import io
+import system { Disk, FsError, Overwrite }
+import unix { FileInfo }
+import ./game { Game }
+import ./record { Record }
+import ./save
+
+pub type SaveFile {
+  path: Path,
+  locked: io.File? = none,
+  contents: List<u8> = [],  // what the locked file holds
+}
+
+pub type Problem = in_use | flawed(save.Flaw) | unopened(FsError) | unsaved(FsError)
+pub data Failure { path: Text, problem: Problem }
+
+pub Failure is Shown {
+  fn text(self) -> LogLine {
+    match @problem {
+      :in_use => "{@path}: another game is using it"
+      :flawed(flaw) => "{@path}: {flaw.message}"
+      :unopened(reason) => "{@path}: can't open it: {reason}"
+      :unsaved(reason) => "{@path}: can't save it: {reason}"
+    }
+  }
+}
+
+pub fn SaveFile.new(take path: Path) -> SaveFile { SaveFile { path } }
+
+fn SaveFile.failure(self, problem: Problem) -> Failure {
+  Failure { path: @path.display(), problem }
+}
+
+// Locks the file and returns what it holds, or none if there's no file yet.
+pub fn SaveFile.open(edit self) -> (Game, Record)? {
+  {
+    found = try io.stat(@path)
+    if found.kind is not :file { fail @failure(:flawed(:not_whole)) }
+    file = io.open_to_write(@path, create: false)
+    file.lock(0s)
+
+    // A running game gives up its old file's lock each time that it saves.
+    if not has_name(file, @path) { fail @failure(:in_use) }
+
+    // Some other file may be huge, so it isn't read to its end.
+    if file.read_exact(0, save.signature.size) == copy save.signature.bytes {
+      @contents = file.read_all()
+    }
+
+    @locked = file
+  } catch io.Error(e) {
+    fail @failure(if e.reason is :busy { :in_use } else { :unopened(e.reason) })
+  }
+
+  save.decode(@contents) catch flaw { fail @failure(:flawed(flaw)) }
+}
+
+// When this returns, the file holds the game and the record, and they're on the disk.
+pub fn SaveFile.keep(edit self, game: Game, record: Record) {
+  contents = save.encode(game, record)
+  if contents == @contents { return }
+  @replace(contents) catch e {
+    fail @failure(:unsaved(match e {
+      io.Error(error) => error.reason
+      FsError(reason) => reason
+    }))
+  }
+
+  @contents = contents
+}
+
+fn SaveFile.replace(edit self, contents: [u8]) {
+  // Any file but the one that this game locked may have another game's wins, so it's left alone.
+  is_ours = @locked is some(file) and has_name(file, @path)
+  overwrite: Overwrite = if is_ours { :writable } else { :nothing }
+
+  target = file_details.resolve_link(@path)
+  name = target.name() else fail FsError.invalid
+  folder = match FileInfo.open_parent(target, :manage) {
+    :ok(opened) => opened
+    :failed(reason) => fail reason
+  }
+
+  draft = match take Disk.draft(folder, name.bytes, overwrite, none) {
+    :ok(opened) => io.File.of(opened, @path.display())
+    :failed(reason) => fail reason
+  }
+
+  publish(draft, contents) catch e {
+    _ = Disk.unlink(draft.handle)
+    fail e
+  }
+
+  @locked = draft
+  io.sync_parent(target)
+}
+
+// Fills the draft, and gives it the file's name in one step, once it's locked and on the disk.
+fn publish(draft: io.File, contents: [u8]) {
+  draft.lock(0s)
+  draft.add(contents)
+  draft.sync()
+  match Disk.publish(draft.handle, even_if_canceled: false, stays_open: true) {
+    :done => {}
+    :failed(reason) => fail draft.error(reason)
+    :timed_out | :canceled | :malformed => fail draft.error(:other)
+  }
+}
+
+fn has_name(file: io.File, path: Path) -> Bool {
+  io.stat(path) is some(named) and named.is_same_file(file.stat())
+}

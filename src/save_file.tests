@@ -1,0 +1,90 @@
+import system { FakeDisk }
+import ./helpers { pick }
+
+with Fs, Disk, FileInfo, FileControl = FakeDisk.new()
+
+fn after_swap() -> Game {
+  var game = Game(:easy, 1)
+  game.swap(pick(2, :green))
+  game
+}
+
+// Opens a file that isn't there yet, and saves easy ball 1 in it.
+fn started(path: Path = "game.sav") -> SaveFile {
+  var file = SaveFile(path)
+  expect file.open() is none
+  file.keep(Game(:easy, 1), Record())
+  file
+}
+
+fn saved_swaps(path: Path = "game.sav") -> Int? {
+  var file = SaveFile(path)
+  (try file.open()).0.swap_count()
+}
+
+test "a file is in use from its first save until its game ends, and then has the last one" {
+  var file = started()
+  expect saved_swaps() fails Failure { problem: :in_use, .. }
+  file.keep(after_swap(), Record())
+  expect saved_swaps() fails Failure { problem: :in_use, .. }
+
+  _ = take file
+  expect saved_swaps() == 1
+  expect Fs.files.keys() == ["game.sav"]
+}
+
+test "a file that has only been opened is in use too" {
+  _ = started()
+  var file = SaveFile("game.sav")
+  expect file.open() is not none
+  expect saved_swaps() fails Failure { problem: :in_use, .. }
+}
+
+test "a link stays a link, and shares its file's lock" {
+  file_details.make_symlink("game.sav", "link")
+  var file = started("link")
+  file.keep(after_swap(), Record())
+  expect saved_swaps("game.sav") fails Failure { problem: :in_use, .. }
+
+  _ = take file
+  expect saved_swaps("game.sav") == 1
+  expect file_details.link_target("link") == "game.sav".bytes
+}
+
+test "a full disk leaves the last good save, and nothing else" {
+  var file = started()
+  Fs.free_bytes = 0
+  expect file.keep(after_swap(), Record()) fails Failure { problem: :unsaved(:full), .. }
+
+  _ = take file
+  expect saved_swaps() == 0
+  expect Fs.files.keys() == ["game.sav"]
+}
+
+test "nothing is written if nothing has changed" {
+  var file = started()
+  Fs.free_bytes = 0
+  file.keep(Game(:easy, 1), Record())
+}
+
+test "a file that's removed during the game is made again" {
+  var file = started()
+  io.remove("game.sav")
+  file.keep(after_swap(), Record())
+
+  _ = take file
+  expect saved_swaps() == 1
+}
+
+test "a file that another game has made since is never replaced" {
+  var first = SaveFile("game.sav")
+  expect first.open() is none
+  if each(false, true) {
+    first.keep(Game(:easy, 1), Record())
+    io.remove("game.sav")
+  }
+
+  _ = started()
+  expect first.keep(after_swap(), Record()) fails Failure { problem: :unsaved(:exists), .. }
+  expect saved_swaps() == 0
+}
