@@ -4,17 +4,49 @@ import io
 import terminal
 import ./dealing { Level }
 import ./game { Game }
+import ./record { Record }
+import ./save_file { SaveFile }
 import ./session { Session }
 
 const closed_pipe_code = 141  // what a shell reports of any tool whose reader has left
 
-// A coloring puzzle on a paper ball. Type help in the game for its rules and commands.
+// A coloring puzzle on a paper ball. Type help in the game for its rules and commands. There,
+// record lists your best wins and which had hints, and next deals a ball that you haven't solved.
 data Options {
-  level: Level = :easy,  // how well the ball is scrambled and glued
-  ball: Size?,           // play this numbered ball, and not a random one
+  // how well the ball is scrambled and glued; easy by default, or as in the saved game
+  level: Level?,
+  // play this numbered ball, and not a random one
+  ball: Size?,
+  // keep the game, the record and which balls are hinted in FILE, and resume the game if FILE
+  // exists. A different --level or --ball starts a fresh game, and keeps the rest
+  save: cli.File?,
 }
 
-Options is cli.Cli { level as "-l --level", ball as "-b --ball NUMBER" }
+Options is cli.Cli {
+  level as "-l --level", ball as "-b --ball NUMBER", save as "-s --save FILE"
+}
+
+// How the program starts.
+data Opening { game: Game, record: Record, is_resumed: Bool }
+
+// Resumes the saved game, unless the options ask for another ball.
+fn opening(level: Level?, number: Size?, take saved: (Game, Record)?) -> Opening {
+  (game, record) = take saved else {
+    first = Game(level else :easy, number else dealing.random_number())
+    return Opening { game: first, record: Record(), is_resumed: false }
+  }
+
+  if (level is none or level == game.level) and (number is none or number == game.number) {
+    return Opening { game, record, is_resumed: true }
+  }
+
+  fresh = Game(level else game.level, number else dealing.random_number())
+  Opening { game: fresh, record, is_resumed: false }
+}
+
+fn keep(edit file: SaveFile?, session: Session) {
+  if edit file is some(opened) { opened.keep(session.game, session.record) }
+}
 
 fn play(options: Options) {
   // What the session's claims describe is what's printed.
@@ -37,19 +69,27 @@ fn play(options: Options) {
       and last io.write_stdout returned _
   }
 
-  game = Game(options.level, options.ball else dealing.random_number())
-  var session = Session(game, terminal.palette(:output))
+  var file = options.save.map(name => SaveFile(name.path()))
+  saved = if edit file is some(named) { named.open() } else { none }
+  Opening { game, record, is_resumed } = opening(options.level, options.ball, saved)
+  var session = Session(game, terminal.palette(:output), record)
   var input = io.stdin()
-  io.write_stdout("{session.greeting()}\n")
+  keep(edit file, session)
+  io.write_stdout("{session.greeting(is_resumed)}\n")
   while not session.has_ended and input.read_line() is some(line) {
-    io.write_stdout("{session.answer(line.utf8_lossy())}\n")
+    reply = session.answer(line.utf8_lossy())
+    keep(edit file, session)
+    io.write_stdout("{reply}\n")
   }
 }
 
 fn main() -> u8 {
   options = cli.read<Options>("folds") catch e { return cli.report(e) }
   play(options) catch e {
-    return if e.reason is :closed { closed_pipe_code } else { io.report(1, "folds: {e}") }
+    return match e {
+      io.Error(error) if error.reason is :closed => closed_pipe_code
+      else => io.report(1, "folds: {e}")
+    }
   }
 
   0

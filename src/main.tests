@@ -1,5 +1,5 @@
 // These tests run the real main on a simulated machine.
-import server/scenarios { run_command }
+import server/scenarios { CommandResult, read_file_bytes, run_command, write_file }
 
 fn with_tool(scene: fn()) { scenarios.run(main, autostart: false, scene) }
 
@@ -181,5 +181,213 @@ test "colors are only sent to a terminal, and not under NO_COLOR" with scenarios
     expect not run_command("NO_COLOR=1 --ball 1", input: "quit\n", has_terminal: true).stdout
       .has(27)
     expect not run_command("--ball 1").stdout.has(27)
+  })
+}
+
+// What a run that ends well prints, without its diagrams.
+fn words(arguments: Str, input: Str = "") -> Text {
+  outcome = run_command(arguments, input: input)
+  expect outcome.exit_code == 0 and outcome.stderr == ""
+  outcome.stdout.split_text("\nfront ")
+    .map(part => copy (part.cut_text("\n\n").1 else part))
+    .join("")
+    .trim_suffix("\n")
+}
+
+test "the ticket's five sittings on one file" with scenarios {
+  with_tool(() => {
+    expect words("--save game.sav --ball 1", "record\n2g\n2b\n2g\nquit\n") == """
+      Make every face show all five colors. Type a unit and a color, or help.
+      Faces still wrong: a, c, g, i and j.
+      Ball 1, easy. Swaps: 0. Par: 3.
+      Balls solved: 0. Without hints: 0.
+      Swapped blue and green along 2B.
+      Faces still wrong: c, g, i and j.
+      Ball 1, easy. Swaps: 1. Par: 3.
+      Swapped green and blue along 2G.
+      Faces still wrong: a, c, g, i and j.
+      Ball 1, easy. Swaps: 2. Par: 3.
+      Swapped blue and green along 2B.
+      Faces still wrong: c, g, i and j.
+      Ball 1, easy. Swaps: 3. Par: 3.
+      Goodbye.
+      """
+
+    expect words("--save game.sav", "undo\n2g\n12y\n24b\nhint\nrecord\nnext\nhint\n") == """
+      Welcome back.
+      Faces still wrong: c, g, i and j.
+      Ball 1, easy. Swaps: 3. Par: 3.
+      Took back a swap.
+      Faces still wrong: a, c, g, i and j.
+      Ball 1, easy. Swaps: 2. Par: 3.
+      Swapped blue and green along 2B.
+      Faces still wrong: c, g, i and j.
+      Ball 1, easy. Swaps: 3. Par: 3.
+      Swapped blue and yellow along 7Y-12B.
+      Faces still wrong: i and j.
+      Ball 1, easy. Swaps: 4. Par: 3.
+      Swapped purple and blue along 24P.
+      Solved in 5 swaps, 2 over par! Type new for another ball.
+      Ball 1, easy. Swaps: 5. Par: 3.
+      The ball is already solved.
+      easy 1: 5 swaps, 2 over par
+      Balls solved: 1. Without hints: 1.
+      Here's a new ball.
+      Faces still wrong: b, e, f, g, h and l.
+      Ball 2, easy. Swaps: 0. Par: 3.
+      Try 19 yellow. The ball can be solved in 3 swaps from here.
+      The chain 18Y-19G would fix e and f.
+      Faces still wrong: b, e, f, g, h and l.
+      Ball 2, easy. Swaps: 0. Par: 3.
+      """
+
+    expect words("-s game.sav --level easy", "restart\n19y\n21y\n22p\nrecord\n") == """
+      Welcome back.
+      Faces still wrong: b, e, f, g, h and l.
+      Ball 2, easy. Swaps: 0. Par: 3.
+      Back to the ball as it was dealt.
+      Faces still wrong: b, e, f, g, h and l.
+      Ball 2, easy. Swaps: 0. Par: 3.
+      Swapped green and yellow along 18Y-19G.
+      Faces still wrong: b, g, h and l.
+      Ball 2, easy. Swaps: 1. Par: 3.
+      Swapped green and yellow along 30Y-21G-12Y.
+      Faces still wrong: g and h.
+      Ball 2, easy. Swaps: 2. Par: 3.
+      Swapped green and purple along 22G.
+      Solved in 3 swaps, right on par, with hints! Type new for another ball.
+      Ball 2, easy. Swaps: 3. Par: 3.
+      easy 1: 5 swaps, 2 over par
+      easy 2: 3 swaps, right on par, with hints
+      Balls solved: 2. Without hints: 1.
+      """
+
+    expect words("--save game.sav --ball 1", "2g\n24b\n12y\nrecord\nnew 2\n19y\n21y\n22p\n") == """
+      Make every face show all five colors. Type a unit and a color, or help.
+      Faces still wrong: a, c, g, i and j.
+      Ball 1, easy. Swaps: 0. Par: 3.
+      Swapped blue and green along 2B.
+      Faces still wrong: c, g, i and j.
+      Ball 1, easy. Swaps: 1. Par: 3.
+      Swapped purple and blue along 24P.
+      Faces still wrong: c and g.
+      Ball 1, easy. Swaps: 2. Par: 3.
+      Swapped blue and yellow along 7Y-12B.
+      Solved in 3 swaps, right on par! Type new for another ball.
+      Ball 1, easy. Swaps: 3. Par: 3.
+      easy 1: 3 swaps, right on par
+      easy 2: 3 swaps, right on par, with hints
+      Balls solved: 2. Without hints: 1.
+      Here's a new ball.
+      Faces still wrong: b, e, f, g, h and l.
+      Ball 2, easy. Swaps: 0. Par: 3.
+      Swapped green and yellow along 18Y-19G.
+      Faces still wrong: b, g, h and l.
+      Ball 2, easy. Swaps: 1. Par: 3.
+      Swapped green and yellow along 30Y-21G-12Y.
+      Faces still wrong: g and h.
+      Ball 2, easy. Swaps: 2. Par: 3.
+      Swapped green and purple along 22G.
+      Solved in 3 swaps, right on par, with hints! Type new for another ball.
+      Ball 2, easy. Swaps: 3. Par: 3.
+      """
+
+    expect words("--save game.sav", "record\nNEXT\nnext hard\nnext\nnext 3\n") == """
+      Welcome back.
+      Solved in 3 swaps, right on par, with hints! Type new for another ball.
+      Ball 2, easy. Swaps: 3. Par: 3.
+      easy 1: 3 swaps, right on par
+      easy 2: 3 swaps, right on par, with hints
+      Balls solved: 2. Without hints: 1.
+      Here's a new ball.
+      Faces still wrong: c, e and j.
+      Ball 3, easy. Swaps: 0. Par: 3.
+      Here's a new ball.
+      Faces still wrong: a, b, d, e, f, h, i, k and l.
+      Ball 1, hard. Swaps: 0. Par: 8.
+      Here's a new ball.
+      Faces still wrong: a, b, c, d, e, f, g, h, i, j, k and l.
+      Ball 2, hard. Swaps: 0. Par: 8.
+      After next, you can name a level (easy, medium or hard).
+      """
+  })
+}
+
+test "options that agree with the saved game resume it" with scenarios {
+  with_tool(() => {
+    _ = words("-s game.sav -l medium -b 42")
+    options = each("", "-l medium", "-b 42", "-l medium -b 42")
+    expect words("-s game.sav {options}").starts_with("Welcome back.\n")
+  })
+}
+
+test "options that differ start the ball that new would deal, and that's saved at once"
+    with scenarios {
+  with_tool(() => {
+    _ = words("-s game.sav -b 1", "2g\n12y\n24b\nnew medium 42\n")
+    (options, title) = each(
+      ("-b 7", "Ball 7, medium."),
+      ("-l medium -b 7", "Ball 7, medium."),
+      ("-l easy -b 42", "Ball 42, easy."),
+      ("-l easy", ", easy."),
+    )
+    fresh = words("-s game.sav {options}")
+    expect fresh.starts_with("Make every face") and fresh.contains("{title} Swaps: 0.")
+    expect words("-s game.sav", "record\n") == """
+      Welcome back.
+      {fresh.cut('\n').1 else ""}
+      easy 1: 3 swaps, right on par
+      Balls solved: 1. Without hints: 1.
+      """
+  })
+}
+
+test "another level alone deals a random ball, and not the saved number" with scenarios {
+  with_tool(() => {
+    _ = words("-s game.sav -l medium -b 0")
+    expect not words("-s game.sav -l easy").contains("Ball 0,")
+  })
+}
+
+test "without --save, nothing is carried to the next run" with scenarios {
+  with_tool(() => {
+    _ = words("-b 1", "2g\n12y\n24b\n")
+    expect answers("record\n") == "Balls solved: 0. Without hints: 0.\n"
+  })
+}
+
+fn expect_refusal(arguments: Str, message: Str) {
+  expect run_command(arguments, input: "2g\n")
+    == CommandResult { exit_code: 1, stderr: "folds: {message}\n" }
+}
+
+test "a file that isn't a whole save is refused and left alone, whatever the options"
+    with scenarios {
+  with_tool(() => {
+    _ = words("-s game.sav -b 1")
+    whole = read_file_bytes("game.sav") else panic("it's made before the greeting")
+    contents: [u8] = each("paper\nglue\n".bytes, whole[..0], whole[..whole.size - 1])
+    write_file("shopping.txt", contents)
+    expect_refusal(
+      "--save shopping.txt {each("", "--ball 1", "--level hard")}",
+      `"shopping.txt": it isn't a whole saved game`,
+    )
+    expect read_file_bytes("shopping.txt") == copy contents
+  })
+}
+
+test "a file that can't be made stops the game before its greeting" with scenarios {
+  with_tool(() => {
+    expect_refusal(
+      "--save missing/game.sav --ball 1",
+      `"missing/game.sav": can't save it: no such file or folder`,
+    )
+  })
+}
+
+test "both kinds of help cover hints, the record, next and saving" with scenarios {
+  with_tool(() => {
+    help = if each(true, false) { answers("help\n") } else { words("--help") }
+    for topic in ["hints", "record", "next", "--save FILE"] { expect help.contains(topic) }
   })
 }

@@ -81,6 +81,7 @@ fn SaveFile.replace(edit self, contents: [u8]) {
   overwrite: Overwrite = if is_ours { :writable } else { :nothing }
 
   target = file_details.resolve_link(@path)
+  if target.display().ends_with("/") { fail FsError.is_folder }
   name = target.name() else fail FsError.invalid
   folder = match FileInfo.open_parent(target, :manage) {
     :ok(opened) => opened

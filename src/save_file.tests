@@ -88,3 +88,8 @@ test "a file that another game has made since is never replaced" {
   expect first.keep(after_swap(), Record()) fails Failure { problem: :unsaved(:exists), .. }
   expect saved_swaps() == 0
 }
+
+test "a name that ends in a slash makes no file" {
+  expect started("games/") fails Failure { problem: :unsaved(:is_folder), .. }
+  expect Fs.files.is_empty()
+}

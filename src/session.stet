@@ -10,8 +10,8 @@ import ./shape { Unit }
 import ./wording
 
 pub type Session {
-  game: Game,
-  record: Record,
+  pub readonly game: Game,
+  pub readonly record: Record,
   palette: ColorSupport,
   pub readonly has_ended: Bool = false,
 }
@@ -40,15 +40,23 @@ const help = """
                       any with hints, and otherwise fewer swaps is better
     show              draw the ball again (an empty line does too)
     help, quit
+
+  Start with --save FILE to keep your game, your record and which balls are
+  hinted. The same option resumes them. Without it, they last until you quit.
   """
 
-pub fn Session.new(take game: Game, palette: ColorSupport) -> Session {
-  Session { game, record: Record(), palette }
+pub fn Session.new(
+  take game: Game,
+  palette: ColorSupport,
+  take record: Record = Record(),
+) -> Session {
+  Session { game, record, palette }
 }
 
-pub fn Session.greeting(self) -> Text {
+pub fn Session.greeting(self, is_resumed: Bool) -> Text {
   claim has_diagram(result, @game.ball(), [])
 
+  if is_resumed { return @board("Welcome back.") }
   @board("Make every face show all five colors. Type a unit and a color, or help.")
 }
 
