@@ -5,7 +5,8 @@
 // gets the name. `io.save` can't do that, which is why this module uses the Disk port itself.
 import file_details
 import io
-import system { Disk, FsError, Overwrite }
+import system { Disk, FsError, OpenFile, Overwrite }
+import tasks
 import unix { FileInfo }
 import ./game { Game }
 import ./record { Record }
@@ -88,11 +89,7 @@ fn SaveFile.replace(edit self, contents: [u8]) {
     :failed(reason) => fail reason
   }
 
-  draft = match take Disk.draft(folder, name.bytes, overwrite, none) {
-    :ok(opened) => io.File.of(opened, @path.display())
-    :failed(reason) => fail reason
-  }
-
+  draft = io.File.of(new_draft(folder, name.bytes, overwrite), @path.display())
   publish(draft, contents) catch e {
     _ = Disk.unlink(draft.handle)
     fail e
@@ -100,6 +97,18 @@ fn SaveFile.replace(edit self, contents: [u8]) {
 
   @locked = draft
   io.sync_parent(target)
+}
+
+// A game that found no file and is trying to make it keeps other drafts out for a moment. That
+// mustn't stop the game that got there first, so this waits.
+fn new_draft(folder: OpenFile, name: [u8], overwrite: Overwrite) -> OpenFile {
+  loop {
+    match take Disk.draft(folder, name, overwrite, none) {
+      :ok(draft) => return draft
+      :failed(:busy) => if tasks.sleep(10ms) is not :woke { fail FsError.canceled }
+      :failed(reason) => fail reason
+    }
+  }
 }
 
 // Fills the draft, and gives it the file's name in one step, once it's locked and on the disk.

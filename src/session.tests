@@ -1,4 +1,5 @@
 // These check what the proofs leave out: reading the typed line, and the words around the diagram.
+import ./save
 import ./shape { Face }
 
 type Turn = swap(Swap) | preview(Swap) | undo | restart | faces | mistake
@@ -158,3 +159,36 @@ test ball_after {
 
 expect last_answer("2g,next hard") == last_answer("2g,new hard 1")
 expect last_answer("next 3") == "After next, you can name a level (easy, medium or hard)."
+
+// A hinted swap makes wins likely. A random `new` is left out, since it needn't repeat.
+type Play = swap(Swap) | follow_hint | hint | undo | restart | new(Bool) | next | record | win
+type Plays = List<Play> where it.size <= 10
+
+fn lines_of(play: Play, session: Session) -> Text {
+  match play {
+    :swap(swap) => typed(swap)
+    :follow_hint => {
+      var scout = copy session.game
+      if scout.hint() is some(hint) { "hint,{typed(hint.swap)}" } else { "hint" }
+    }
+    :new(is_first) => if is_first { "new 1" } else { "new 2" }
+    :win => "new 1,{win}"
+    :hint | :undo | :restart | :next | :record => copy play.name
+  }
+}
+
+test "a session that's saved and resumed before every line answers as one that isn't" (
+  plays: Plays,
+) {
+  set_time_limit(120s)  // Each line deals the ball again.
+  var stayed = Session(Game(:easy, 1), :plain), contents = save.encode(stayed.game, stayed.record)
+  for play in plays + [:record] {
+    lines = lines_of(play, stayed)
+    for line in lines.split(',') {
+      (game, record) = save.decode(contents)
+      var resumed = Session(game, :plain, record)
+      expect resumed.answer(line) == stayed.answer(line)
+      contents = save.encode(resumed.game, resumed.record)
+    }
+  }
+}
