@@ -30,6 +30,7 @@ pub type Game {
   claim every method { @has_deal_of(old self) }
   // Par is the first promise, and no promise is ever dropped.
   claim @promised.size > 0 and @promised[0].solves(@dealt.ball(), @level.par)
+  claim @promised[0] == @dealt
   claim every method { @promised.starts_with(old @promised) }
 
 // The ball after the player's first `count` swaps.
@@ -42,6 +43,7 @@ pub fn Game.new(level: Level, number: Size) -> Game {
   claim result.level == level and result.number == number
   claim result.ball() == dealing.deal(level, number).ball() and result.dealt_ball() == result.ball()
   claim result.ball().is_solvable_in(level.par)
+  claim result.was_dealt(dealing.deal(level, number))
 
   dealt = dealing.deal(level, number)
   proof dealt.is_solvable()
@@ -174,20 +176,64 @@ pub data SavedGame {
   hints: List<SavedScramble>,
 }
 
+pub spec fn Game.is_saved_as(self, saved: SavedGame) -> Bool {
+  saved.id == @id()
+    and saved.reversals == @reversals
+    and @current.is_saved_as(saved.current)
+    and saved.hints.size == @promised.size - 1
+    and every at, hint in saved.hints { @promised[at + 1].is_saved_as(hint) }
+}
+
+pub spec fn Game.was_dealt(self, scramble: Scramble) -> Bool { @dealt == scramble }
+
 pub fn Game.saved(self) -> SavedGame {
+  claim @is_saved_as(result)
+
   hints = @promised[1..].map(solution => solution.saved())
   SavedGame { id: @id(), reversals: @reversals, current: @current.saved(), hints }
 }
 
 // Returns none unless legal swaps lead from the numbered ball to the saved one.
 pub fn Game.restore(saved: SavedGame) -> Game? {
+  // The type's claims say that the swaps lead back to the dealt ball, and this says which that is.
+  claim if result is some(game) {
+    game.id() == saved.id and game.was_dealt(dealing.deal(game.level, game.number))
+  }
+
+  // A game that was saved is never refused, and comes back the same in every part.
+  claim every original: Game {
+    if original.is_saved_as(saved)
+        and original.was_dealt(dealing.deal(saved.id.level, saved.id.number)) {
+      result is some(game) and identical(game, original)
+    }
+  }
+
   dealt = dealing.deal(saved.id.level, saved.id.number)
   current = try Scramble.restore(saved.current)
   var promised: List<Scramble> = [dealt]
-  for hint in saved.hints { promised.push(try Scramble.restore(hint)) }
+  for done, hint in saved.hints {
+    invariant promised.size == done + 1 and promised[0] == dealt
+    invariant every original: Game {
+      if original.is_saved_as(saved) and original.was_dealt(dealt) {
+        promised == original.promised[..done + 1]
+      }
+    }
+
+    promised.push(try Scramble.restore(hint))
+  }
 
   var ball = current.ball(), earlier: ProofOnly<List<Ball>> = proof_only([])
-  for reversal in reverse saved.reversals {
+  for left, reversal in reverse saved.reversals {
+    invariant earlier.size == saved.reversals.size - left
+    invariant ball == ball_at(earlier, current.ball(), 0) and current.ball().keeps_glue_of(ball)
+    invariant every at in 0..earlier.size {
+      ball_at(earlier, current.ball(), at + 1).after(saved.reversals[left + at]) == earlier[at]
+    }
+
+    invariant every original: Game {
+      if original.is_saved_as(saved) { earlier == original.earlier[left..] }
+    }
+
     ball = try ball.after(reversal)
     earlier = proof_only([ball] + earlier)
   }

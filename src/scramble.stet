@@ -14,6 +14,10 @@ pub type Scramble { pub readonly solved: Ball, steps: List<Step> }
   claim every at in 0..@steps.size {
     @steps[at].ball.after(@steps[at].back) == ball_at(@solved, @steps, at)
   }
+  // So a save only needs the forward swaps.
+  claim every at in 0..@steps.size {
+    @steps[at].back == ball_at(@solved, @steps, at).reverse_of(@steps[at].forward)
+  }
 
 // The ball after the first `count` steps.
 fn ball_at(solved: Ball, steps: [Step], count: Size) -> Ball {
@@ -119,19 +123,44 @@ fn Scramble.up_to(self, ball: Ball) -> Scramble? {
 // A scramble as it's saved: the solved ball and the swaps, without the balls that they led through.
 pub data SavedScramble { colors: Colors, glued: [Bool; unit_count], swaps: List<Swap> }
 
+pub spec fn Scramble.is_saved_as(self, saved: SavedScramble) -> Bool {
+  saved.colors == @solved.colors
+    and saved.glued == @solved.glued
+    and saved.swaps.size == @steps.size
+    and every at, step in @steps { saved.swaps[at] == step.forward }
+}
+
 pub fn Scramble.saved(self) -> SavedScramble {
+  claim @is_saved_as(result)
+
   swaps = @steps.map(step => step.forward)
   SavedScramble { colors: @solved.colors, glued: @solved.glued, swaps }
 }
 
 // Returns none unless the ball is solved and every swap is legal.
 pub fn Scramble.restore(saved: SavedScramble) -> Scramble? {
+  claim every original: Scramble {
+    if original.is_saved_as(saved) { result == original }
+  }
+
   solved = try Ball.of(saved.colors, saved.glued)
   if not solved.is_solved() { return none }
 
   var steps = List<Step>()
-  for swap in saved.swaps {
+  for done, swap in saved.swaps {
+    invariant steps.size == done
+    invariant every at in 0..done {
+      ball_at(solved, steps, at).after(steps[at].forward) == steps[at].ball
+        and steps[at].ball.after(steps[at].back) == ball_at(solved, steps, at)
+        and steps[at].back == ball_at(solved, steps, at).reverse_of(steps[at].forward)
+    }
+
+    invariant every original: Scramble {
+      if original.is_saved_as(saved) { steps == original.steps[..done] }
+    }
+
     before = ball_at(solved, steps, steps.size)
+    proof before.swap_is_reversible(swap)
     steps.push(Step { ball: try before.after(swap), forward: swap, back: before.reverse_of(swap) })
   }
 
