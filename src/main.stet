@@ -31,6 +31,11 @@ data Opening { game: Game, record: Record, is_resumed: Bool }
 
 // Resumes the saved game, unless the options ask for another ball.
 fn opening(level: Level?, number: Size?, take saved: (Game, Record)?) -> Opening {
+  // No option loses the record, and a game that's resumed is the saved one.
+  claim if old saved is some((game, record)) {
+    identical(result.record, record) and (not result.is_resumed or identical(result.game, game))
+  }
+
   (game, record) = take saved else {
     first = Game(level else :easy, number else dealing.random_number())
     return Opening { game: first, record: Record(), is_resumed: false }
@@ -45,6 +50,13 @@ fn opening(level: Level?, number: Size?, take saved: (Game, Record)?) -> Opening
 }
 
 fn keep(edit file: SaveFile?, session: Session) {
+  claim (file is none) == (old file is none)
+  claim if file is none { SaveFile.keep never called }
+  claim if succeeds and file is not none { SaveFile.keep returned _ }
+  claim before SaveFile.keep(_, game, record) {
+    identical(game, session.game) and identical(record, session.record)
+  }
+
   if edit file is some(opened) { opened.keep(session.game, session.record) }
 }
 
@@ -67,6 +79,12 @@ fn play(options: Options) {
     Session.answer.calls.size == io.Reader.read_line.calls.size
       and io.write_stdout.calls.size == 1 + Session.answer.calls.size
       and last io.write_stdout returned _
+  }
+
+  // With a file, nothing is printed until the session has been saved as it is after that answer.
+  claim before keep(_, _) { keep.calls.size == Session.answer.calls.size }
+  claim before io.write_stdout(_) {
+    keep.calls.size == 1 + Session.answer.calls.size and last keep returned _
   }
 
   var file = options.save.map(name => SaveFile(name.path()))

@@ -28,12 +28,16 @@ fn Win.beats(self, other: Win) -> Bool {
 pub fn Record.new() -> Record { Record { wins: Map(), hinted: Set() } }
 
 pub fn Record.mark_hinted(edit self, id: BallId) {
-  claim identical(@wins, old @wins)
-  claim every other: BallId {
-    @hinted.has(other) == (other == id or (old @hinted).has(other))
-  }
+  claim @has_marked(old self, id)
 
   @hinted.add(id)
+}
+
+// Whether this is the earlier record, with that ball hinted too.
+pub spec fn Record.has_marked(self, earlier: Record, id: BallId) -> Bool {
+  identical(@wins, earlier.wins) and every other: BallId {
+    @hinted.has(other) == (other == id or earlier.hinted.has(other))
+  }
 }
 
 // Enters a win that the player has just made, unless the ball has one that's as good.

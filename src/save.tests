@@ -33,17 +33,11 @@ test "a save that's cut short, added to or changed in any bit is refused" {
   }
 }
 
-fn with_checksum(body: [u8]) -> List<u8> {
-  concat([signature, body, crc.crc32(0, body).le_bytes()])
-}
-
 test "a right checksum doesn't pass a game that belongs to another ball" {
   (game, record) = sample()
   var saved = game.saved()
   saved.id.number = 2
-  expect decode(with_checksum(bytes.encode(Save { game: saved, record }))) fails :unreachable
+  expect decode(wrap(bytes.encode(Save { game: saved, record }))) fails :unreachable
 }
 
-test "nor does it pass other bytes" (body: List<u8>) {
-  expect decode(with_checksum(body)) fails :not_whole
-}
+test "nor does it pass other bytes" (body: List<u8>) { expect decode(wrap(body)) fails :not_whole }

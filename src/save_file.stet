@@ -113,6 +113,10 @@ fn new_draft(folder: OpenFile, name: [u8], overwrite: Overwrite) -> OpenFile {
 
 // Fills the draft, and gives it the file's name in one step, once it's locked and on the disk.
 fn publish(draft: io.File, contents: [u8]) {
+  claim before Disk.publish(_, _, _) {
+    io.File.lock returned _ and io.File.add(_, contents) returned _ and io.File.sync returned _
+  }
+
   draft.lock(0s)
   draft.add(contents)
   draft.sync()

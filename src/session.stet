@@ -15,6 +15,8 @@ pub type Session {
   palette: ColorSupport,
   pub readonly has_ended: Bool = false,
 }
+  // No command loses a win, makes one worse or takes back a hint.
+  claim every method { @record.keeps(old @record) }
 
 const help = """
   Make every face show all five colors: Red, Green, Blue, Yellow and Purple.
@@ -69,6 +71,16 @@ pub fn Session.answer(edit self, line: Str) -> Text {
   }
 
   claim if commands.parse(line) returns command { is_reply_to(command, old @game, @game, result) }
+  claim if commands.parse(line) returns command { is_recorded(command, old self, self) }
+
+  // A win that's entered is the one on the screen, and it doesn't hide a hint.
+  claim every id, win in @record.wins {
+    (old @record).wins.get(id) == win
+      or (id == @game.id()
+        and @game.ball().is_solved()
+        and win.swaps == @game.swap_count()
+        and win.has_hints == @record.hinted.has(id))
+  }
 
   command = commands.parse(line) catch mistake { return mistake.message }
   @run(command)
@@ -103,6 +115,19 @@ spec fn is_fresh(game: Game, level: Level) -> Bool {
     and game.ball().is_solvable_in(level.par)
 }
 
+// Whether the command has done to the record what it should, and `next` has gone by it.
+spec fn is_recorded(command: Command, was: Session, now: Session) -> Bool {
+  (ball, id) = (was.game.ball(), was.game.id())
+  match command {
+    :swap(swap) if ball.after(swap) is some(next) and next.is_solved() =>
+      now.record.has_entered(was.record, id, was.game.swap_count() + 1)
+    :hint if not ball.is_solved() => now.record.has_marked(was.record, id)
+    :next(_) =>
+      identical(now.record, was.record) and was.record.is_next(now.game.level, now.game.number, id)
+    else => identical(now.record, was.record)
+  }
+}
+
 // Whether the reply draws what it should: the ball as it now is, with marks on just the chain that
 // the previewed or hinted swap would change. The words below the diagram are only tested.
 spec fn is_reply_to(command: Command, was: Game, now: Game, reply: Str) -> Bool {
@@ -128,6 +153,7 @@ spec fn has_diagram(reply: Str, ball: Ball, marked: [Unit]) -> Bool {
 fn Session.run(edit self, command: Command) -> Text {
   claim is_reply_to(command, old @game, @game, result)
   claim is_effect_of(command, old @game, @game)
+  claim is_recorded(command, old self, self)
   claim @has_ended == (old @has_ended or command == :quit)
 
   match command {
