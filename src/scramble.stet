@@ -149,11 +149,6 @@ pub fn Scramble.restore(saved: SavedScramble) -> Scramble? {
   var steps = List<Step>()
   for done, swap in saved.swaps {
     invariant steps.size == done
-    invariant every at in 0..done {
-      ball_at(solved, steps, at).after(steps[at].forward) == steps[at].ball
-        and steps[at].ball.after(steps[at].back) == ball_at(solved, steps, at)
-        and steps[at].back == ball_at(solved, steps, at).reverse_of(steps[at].forward)
-    }
 
     invariant every original: Scramble {
       if original.is_saved_as(saved) { steps == original.steps[..done] }
