@@ -1,7 +1,10 @@
 # Notes
 
 ## Open questions about the spec
-None.
+- What should `skip` do on a ball that already has a win in the record? The ticket has it listed as
+  skipped and counted in neither total, "however far I've got with it", but that would lose the win,
+  against rule 8. So the win stays, and the ball isn't marked. The answer is still the ticket's
+  `Skipped easy 1. Here's a new ball.`, and `next` and `skip` pass over the ball, as it's won.
 
 ## Rules that must always hold
 1. The three units at a corner always have three different colors.
@@ -17,6 +20,8 @@ None.
 8. A win in my record is one that I made, and it's never lost or made worse. A win on a hinted ball
    is never entered as one without hints.
 9. However the program is stopped, my file opens again, with every change whose answer I saw.
+10. `next` and `skip` never deal a ball that's skipped.
+11. A save from before there was `skip` still opens, with no ball skipped.
 
 ## Other rules
 - A chain with a glued unit is refused whole.
@@ -28,7 +33,10 @@ None.
 - The line that announces a win says "with hints" if the ball is hinted now, even if the record has
   an earlier win on it without hints.
 - `new` keeps the current level unless another is named. So does `--ball` with a saved game.
-- `next` skips the ball I'm on only at that ball's own level.
+- `next` passes over the ball I'm on only at that ball's own level.
+- `skip` marks the ball I'm on as skipped, unless it has a win, and then deals as a plain `next` does.
+  Only solving the ball takes the mark off. A hinted ball stays hinted, and its swaps aren't kept.
+- `record` lists a skipped ball once, in its usual place, and counts it in neither total.
 - Commands can be in either case. A line that isn't a command gets a one-line answer on standard
   output, and the game goes on.
 - The end of the input ends the game as `quit` does, with exit code 0. A bad option exits with 2, and
