@@ -1,4 +1,5 @@
 // These tests run the real main on a simulated machine.
+import codec
 import tasks
 import server/scenarios {
   CommandResult, HostProcess, becomes_true, power_loss, read_file_bytes, run_command,
@@ -417,6 +418,45 @@ fn playing(arguments: Str, input: Str, answer: Str) -> HostProcess {
   game.type_text(input)
   expect becomes_true(5s, () => game.stdout().contains(answer))
   game
+}
+
+// Written before there was `skip`. It has two wins, and is on easy ball 1 after a hint and a swap.
+const save_before_skip = """
+  54686972747920466f6c64732c204669766520436f6c6f72733a20612073617665642067616d650a82fc014e95824127
+  0ad26282766b447c02c0487f82766b447c01c0487f6482766b447c1866c01fbf8211d9ecfb000782766b447c02c0487f
+  8211d9ecfb010384d85dbf62767c5f8582766b447c01c0487f8353534571ecfb581e0100000000000000000000000000
+  00000001000000000000000000000001781ec09198c0a1edc028c0c03677c0f661c028c0c03677c0f661c09198c0a1ed
+  c0a1edc0f661c09198c028c0c03677c0a1edc0f661c028c0c09198c03677c028c0c0a1edc09198c03677c0f661c03677
+  c0f661c028c0c0a1edc09198a202265fb2f2c036770bc0919817a10353534571ecfb581e010000000000000000000000
+  000000000001000000000000000000000001781ec09198c0a1edc028c0c03677c0f661c028c0c03677c0f661c09198c0
+  a1edc0a1edc0f661c09198c028c0c03677c0a1edc0f661c028c0c09198c03677c028c0c0a1edc09198c03677c0f661c0
+  3677c0f661c028c0c0a1edc09198a302265fb2f2c036770bc0919817c0367701a102265fb2f2c03677012d65173e
+  """
+
+test "a save from before skip resumes with its record, and isn't written until something changes"
+    with scenarios {
+  with_tool(() => {
+    contents = codec.from_hex(save_before_skip.replace("\n", "")) else panic("it's hex")
+    write_file("game.sav", contents)
+    expect words("-s game.sav", "record\n") == """
+      Welcome back.
+      Faces still wrong: c, g, i and j.
+      Ball 1, easy. Swaps: 1. Par: 3.
+      easy 2: 3 swaps, right on par, with hints
+      hard 102: 7 swaps, 1 under par
+      Balls solved: 2. Without hints: 1.
+      """
+    expect read_file_bytes("game.sav") == contents
+
+    _ = words("-s game.sav", "12y\n24b\n")
+    expect answers("record\n", "-s game.sav") == """
+      easy 1: 3 swaps, right on par, with hints
+      easy 2: 3 swaps, right on par, with hints
+      hard 102: 7 swaps, 1 under par
+      Balls solved: 3. Without hints: 1.
+
+      """
+  })
 }
 
 test "a running game keeps others from its file, and a killed one doesn't" with scenarios {
