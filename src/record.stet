@@ -4,9 +4,14 @@ import ./dealing { BallId, Level }
 
 pub data Win { swaps: Size, has_hints: Bool }
 
-// The player's best win for each ball, and the balls that a hint has suggested a swap for.
-pub type Record { pub readonly wins: Map<BallId, Win>, pub readonly hinted: Set<BallId> }
+pub type Record {
+  pub readonly wins: Map<BallId, Win>,        // the player's best win for each ball
+  pub readonly hinted: Set<BallId>,           // the balls that a hint has suggested a swap for
+  pub readonly skipped: Set<BallId> = Set(),  // the balls that are set aside until they're won
+}
   claim every method { @keeps(old self) }
+  // No ball is both won and skipped, so none is listed twice.
+  claim every id in @skipped { not @wins.has(id) }
 
 pub Record is Bytes
 
@@ -40,10 +45,16 @@ pub spec fn Record.has_marked(self, earlier: Record, id: BallId) -> Bool {
   }
 }
 
+// Sets the ball aside, unless it has a win, which has to stay in the record.
+pub fn Record.skip(edit self, id: BallId) {
+  if not @wins.has(id) { @skipped.add(id) }
+}
+
 // Enters a win that the player has just made, unless the ball has one that's as good.
 pub fn Record.enter(edit self, id: BallId, swaps: Size) {
   claim @has_entered(old self, id, swaps)
 
+  @skipped.swap_remove(id)
   win = Win { swaps, has_hints: @hinted.has(id) }
   if @wins.get(id) is some(best) and not win.beats(best) { return }
   @wins[id] = win
@@ -63,11 +74,14 @@ pub fn Record.next_number(self, level: Level, current: BallId) -> Size {
   claim @is_next(level, result, current)
 
   var number: Size = 1
-  while @wins.has(BallId { level, number }) or BallId { level, number } == current { number += 1 }
-  number
+  loop {
+    id = BallId { level, number }
+    if id != current and not @wins.has(id) and not @skipped.has(id) { return number }
+    number += 1
+  }
 }
 
-// Whether this is the level's lowest ball, from 1 up, that's neither won nor the current one.
+// Whether this is the level's lowest ball, from 1 up, that isn't won, skipped or the current one.
 pub spec fn Record.is_next(self, level: Level, number: Size, current: BallId) -> Bool {
   number >= 1
     and @is_open(BallId { level, number }, current)
@@ -75,5 +89,5 @@ pub spec fn Record.is_next(self, level: Level, number: Size, current: BallId) ->
 }
 
 spec fn Record.is_open(self, id: BallId, current: BallId) -> Bool {
-  id != current and not @wins.has(id)
+  id != current and not @wins.has(id) and not @skipped.has(id)
 }

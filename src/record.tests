@@ -20,3 +20,25 @@ test "among wins with hints, fewer swaps is better" {
   for swaps in [7, 5, 9] { record.enter(first, swaps) }
   expect record.wins.get(first) == Win { swaps: 5, has_hints: true }
 }
+
+test "a ball stays skipped until it's won, and a won ball can't be skipped" {
+  var record = Record()
+  record.skip(first)
+  record.skip(first)
+  record.mark_hinted(first)
+  expect record.skipped.keys() == [first]
+
+  record.enter(first, 5)
+  expect record.skipped.is_empty()
+
+  record.skip(first)
+  expect record.skipped.is_empty() and record.wins.get(first) == Win { swaps: 5, has_hints: true }
+}
+
+test "a skipped ball is passed over at its own level only" {
+  var record = Record()
+  record.skip(first)
+  current = BallId { level: :medium, number: 1 }
+  expect record.next_number(:easy, current) == 2
+  expect record.next_number(:hard, current) == 1
+}

@@ -15,7 +15,7 @@ import ./save
 pub type SaveFile {
   path: Path,
   locked: io.File? = none,
-  contents: List<u8> = [],  // what the locked file holds
+  contents: List<u8> = [],  // what the locked file holds, as this version would write it
 }
 
 pub type Problem = in_use | flawed(save.Flaw) | unopened(FsError) | unsaved(FsError)
@@ -59,7 +59,11 @@ pub fn SaveFile.open(edit self) -> (Game, Record)? {
     fail @failure(if e.reason is :busy { :in_use } else { :unopened(e.reason) })
   }
 
-  save.decode(@contents) catch flaw { fail @failure(:flawed(flaw)) }
+  (game, record) = save.decode(@contents) catch flaw { fail @failure(:flawed(flaw)) }
+
+  // An older save spells the same game with other bytes, which mustn't count as a change.
+  @contents = save.encode(game, record)
+  (game, record)
 }
 
 // When this returns, the file holds the game and the record, and they're on the disk.

@@ -81,15 +81,15 @@ pub fn score(swaps: Size, par: Size, is_hinted: Bool = false) -> Text {
   "{swaps.with_noun("swap", "swaps")}, {standing}{if is_hinted { ", with hints" } else { "" }}"
 }
 
-// A line for each win, by level and then by number, and a line of totals.
+// A line for each won or skipped ball, by level and then by number, and a line of totals.
 pub fn record_list(record: Record) -> Text {
-  entries = record.wins.entry_list().sorted_by(entry => (Int(entry.key.level), entry.key.number))
+  ids = record.wins.keys() + record.skipped.keys()
   var text = ""
-  for entry in entries {
-    (id, win) = (entry.key, entry.value)
-    text.add("{id.level.name} {id.number}: {score(win.swaps, id.level.par, win.has_hints)}\n")
+  for id in ids.sorted_by(ball => (Int(ball.level), ball.number)) {
+    best = record.wins.get(id).map(win => score(win.swaps, id.level.par, win.has_hints))
+    text.add("{id.level.name} {id.number}: {best else "skipped"}\n")
   }
 
-  unaided = entries.count(entry => not entry.value.has_hints)
-  "{text}Balls solved: {entries.size}. Without hints: {unaided}."
+  unaided = record.wins.count((_, win) => not win.has_hints)
+  "{text}Balls solved: {record.wins.size}. Without hints: {unaided}."
 }

@@ -104,3 +104,18 @@ test "the record is listed by level and then by number, with its totals" {
     Balls solved: 4. Without hints: 3.
     """
 }
+
+test "skipped balls are listed among the wins, and count in neither total" {
+  var record = Record()
+  record.skip(dealing.BallId { level: :hard, number: 2 })
+  record.skip(dealing.BallId { level: :easy, number: 10 })
+  record.enter(dealing.BallId { level: :easy, number: 9 }, 3)
+  record.skip(dealing.BallId { level: :easy, number: 0 })
+  expect record_list(record) == """
+    easy 0: skipped
+    easy 9: 3 swaps, right on par
+    easy 10: skipped
+    hard 2: skipped
+    Balls solved: 1. Without hints: 1.
+    """
+}
