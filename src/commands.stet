@@ -12,6 +12,7 @@ pub type Command =
   | restart
   | new(Level?, Size?)
   | next(Level?)
+  | skip
   | record
   | show
   | faces
@@ -38,6 +39,7 @@ pub fn parse(line: Str) -> Command {
     ["next"] => :next(none)
     ["next", word] if Level.from_name(word) is some(level) => :next(level)
     ["next", ..] => fail Mistake.bad_next
+    ["skip"] => :skip
     ["record"] => :record
     ["faces"] => :faces
     ["help"] | ["?"] => :help

@@ -51,6 +51,8 @@ expect parse(each("new brutal", "new -1", "new 1 2", "new easy hard")) fails :ba
 expect parse("NEXT") == :next(none)
 expect parse("next hard") == :next(:hard)
 expect parse(each("next 3", "next brutal", "next hard 3", "next easy hard")) fails :bad_next
+expect parse(each("skip", "SKIP")) == :skip
+expect parse(each("skip hard", "skip 3")) fails :unknown_command
 expect parse("preview 3 blue") == :preview(pick(3, :blue))
 expect parse("p 3p") == :preview(pick(3, :purple))
 expect parse("p 3") == :preview_all(2)

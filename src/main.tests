@@ -110,7 +110,7 @@ test "help gives the rules and every command, and leaves the game alone" with sc
     expect help.starts_with("Make every face show all five colors: Red, Green, Blue, Yellow")
     for command in [
       "12 red", "preview 12 red", "preview 12", "faces", "hint", "undo", "restart", "new hard 42",
-      "next hard", "record", "show", "help, quit",
+      "next hard", "skip", "record", "show", "help, quit",
     ] {
       expect help.contains("\n  {command}")
     }
@@ -448,10 +448,11 @@ test "a save from before skip resumes with its record, and isn't written until s
       """
     expect read_file_bytes("game.sav") == contents
 
-    _ = words("-s game.sav", "12y\n24b\n")
+    _ = words("-s game.sav", "12y\n24b\nnext\nskip\n")
     expect answers("record\n", "-s game.sav") == """
       easy 1: 3 swaps, right on par, with hints
       easy 2: 3 swaps, right on par, with hints
+      easy 3: skipped
       hard 102: 7 swaps, 1 under par
       Balls solved: 3. Without hints: 1.
 
@@ -478,7 +479,7 @@ test "a change that can't be saved isn't answered, and the last good save stays"
     game = playing("-s game.sav -b 1", "2g\n12y\n", "Swaps: 2.")
     seen = game.stdout()
     set_disk_fault(:full)
-    game.type_text(each("24b\n", "hint\n", "undo\n", "restart\n", "new 2\n", "next\n"))
+    game.type_text(each("24b\n", "hint\n", "undo\n", "restart\n", "new 2\n", "next\n", "skip\n"))
     expect game.wait_for_exit(5s) == 1
     expect game.stdout() == seen and game.stderr().contains(`"game.sav": can't save it`)
 

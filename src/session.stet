@@ -38,6 +38,8 @@ const help = """
                       the ball's number are both optional
     next hard         start the lowest-numbered other ball that isn't in your
                       record; the level is optional
+    skip              put this ball in your record as skipped, until you solve
+                      it, and start the next; a ball with a win keeps its win
     record            list your best win for each ball; one without hints beats
                       any with hints, and otherwise fewer swaps is better
     show              draw the ball again (an empty line does too)
@@ -105,6 +107,7 @@ spec fn is_effect_of(command: Command, was: Game, now: Game) -> Bool {
     :new(level, number) =>
       is_fresh(now, level else was.level) and (number is none or number == now.number)
     :next(level) => is_fresh(now, level else was.level)
+    :skip => is_fresh(now, was.level)
   }
 }
 
@@ -138,7 +141,7 @@ spec fn is_reply_to(command: Command, was: Game, now: Game, reply: Str) -> Bool 
     :hint => ball.is_solved()
       or (now.suggested_swap() is some(swap) and has_diagram(reply, ball, ball.chain(swap)))
     :swap(_) | :undo => now.swap_count() == was.swap_count() or has_diagram(reply, ball, [])
-    :restart | :new(_, _) | :next(_) | :show => has_diagram(reply, ball, [])
+    :restart | :new(_, _) | :next(_) | :skip | :show => has_diagram(reply, ball, [])
     :preview_all(_) | :record | :faces | :help | :quit => true
   }
 }
@@ -175,6 +178,7 @@ fn Session.run(edit self, command: Command) -> Text {
       level = named else @game.level
       @deal(level, @record.next_number(level, @game.id()))
     }
+    :skip => @skip()
     :record => wording.record_list(@record)
     :show => @board("")
     :faces => @faces()
@@ -186,9 +190,15 @@ fn Session.run(edit self, command: Command) -> Text {
   }
 }
 
-fn Session.deal(edit self, level: Level, number: Size) -> Text {
+fn Session.deal(edit self, level: Level, number: Size, preface: Str = "") -> Text {
   @game = Game(level, number)
-  @board("Here's a new ball.")
+  @board("{preface}Here's a new ball.")
+}
+
+fn Session.skip(edit self) -> Text {
+  id = @game.id()
+  @record.skip(id)
+  @deal(id.level, @record.next_number(id.level, id), "Skipped {id.level.name} {id.number}. ")
 }
 
 fn Session.swap(edit self, swap: Swap) -> Text {

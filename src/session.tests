@@ -155,13 +155,42 @@ test ball_after {
   "new 2,19y,21y,22p,next"       => "1, easy"
   "new 2,19y,21y,22p,new 1,next" => "3, easy"
   "next 3"                       => "1, easy"
+  "skip,next"                    => "3, easy"
+  "skip,next medium,next easy"   => "2, easy"
+  "skip,next medium"             => "1, medium"
+  "skip,new 1"                   => "1, easy"
+  "new 2,skip,skip"              => "3, easy"
+  "skip hard"                    => "1, easy"
 }
 
 expect last_answer("2g,next hard") == last_answer("2g,new hard 1")
 expect last_answer("next 3") == "After next, you can name a level (easy, medium or hard)."
 
+test "skip answers as next does, and names the ball that was left" {
+  before = each("show", "2g,hint", win, "skip,new 1")
+  expect last_answer("{before},skip")
+    == last_answer("{before},next").replace("Here's", "Skipped easy 1. Here's")
+}
+
+test "skipping a ball that has a win leaves the win in the record, whatever the ball looks like" {
+  after = each("show", "24p", "restart", "new 1", "skip,new 1")
+  expect last_answer("{win},{after},skip,record")
+    == "easy 1: 3 swaps, right on par\nBalls solved: 1. Without hints: 1."
+}
+
 // A hinted swap makes wins likely. A random `new` is left out, since it needn't repeat.
-type Play = swap(Swap) | follow_hint | hint | undo | restart | new(Bool) | next | record | win
+type Play =
+  | swap(Swap)
+  | follow_hint
+  | hint
+  | undo
+  | restart
+  | new(Bool)
+  | next
+  | skip
+  | record
+  | win
+
 type Plays = List<Play> where it.size <= 10
 
 fn lines_of(play: Play, session: Session) -> Text {
@@ -173,7 +202,7 @@ fn lines_of(play: Play, session: Session) -> Text {
     }
     :new(is_first) => if is_first { "new 1" } else { "new 2" }
     :win => "new 1,{win}"
-    :hint | :undo | :restart | :next | :record => copy play.name
+    :hint | :undo | :restart | :next | :skip | :record => copy play.name
   }
 }
 
