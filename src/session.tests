@@ -178,6 +178,51 @@ test "skipping a ball that has a win leaves the win in the record, whatever the 
     == "easy 1: 3 swaps, right on par\nBalls solved: 1. Without hints: 1."
 }
 
+type Visit = skip | next | new(SmallNumber) | solve
+type SmallNumber = Int where 0 <= it <= 4
+type Visits = List<Visit> where it.size <= 12
+type Standing = skipped | won
+
+test "skip, next and record agree with a plain list of easy balls" (visits: Visits) {
+  set_time_limit(120s)  // Most lines deal a ball.
+  var session = Session(Game(:easy, 1), :plain), number = 1
+  var standings = List<Standing?>.filled(20, none)
+  for visit in visits {
+    match visit {
+      :skip | :next => {
+        if visit == :skip and standings[number] is none { standings[number] = :skipped }
+        _ = session.answer(if visit == :skip { "skip" } else { "next" })
+        var lowest = 1
+        while lowest == number or standings[lowest] is not none { lowest += 1 }
+        number = lowest
+      }
+      :new(named) => {
+        _ = session.answer("new {named}")
+        number = named
+      }
+      :solve => {
+        var scout = copy session.game
+        while scout.hint() is some(hint) {
+          scout.swap(hint.swap)
+          _ = session.answer(typed(hint.swap))
+        }
+
+        standings[number] = :won
+      }
+    }
+
+    var listed = ""
+    for at, standing in standings {
+      if standing == :skipped { listed.add("easy {at}: skipped\n") }
+      if standing == :won { listed.add("easy {at}: 3 swaps, right on par\n") }
+    }
+
+    solved = standings.count(standing => standing == :won)
+    expect session.answer("record") == "{listed}Balls solved: {solved}. Without hints: {solved}."
+    expect session.answer("show").contains("\nBall {number}, easy.")
+  }
+}
+
 // A hinted swap makes wins likely. A random `new` is left out, since it needn't repeat.
 type Play =
   | swap(Swap)
