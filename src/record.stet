@@ -15,10 +15,12 @@ pub type Record {
 
 pub Record is Bytes
 
-// Whether no win has been lost or made worse since then, and every hinted ball is still hinted.
+// Whether no win has been lost or made worse since then, every hinted ball is still hinted, and
+// every skipped ball is still skipped or has been won.
 pub spec fn Record.keeps(self, earlier: Record) -> Bool {
   (every id, was in earlier.wins { @wins.get(id) is some(now) and is_no_worse(now, was) })
-    and every id in earlier.hinted { @hinted.has(id) }
+    and (every id in earlier.hinted { @hinted.has(id) })
+    and every id in earlier.skipped { @skipped.has(id) or @wins.has(id) }
 }
 
 pub spec fn is_no_worse(win: Win, other: Win) -> Bool {
@@ -40,14 +42,23 @@ pub fn Record.mark_hinted(edit self, id: BallId) {
 
 // Whether this is the earlier record, with that ball hinted too.
 pub spec fn Record.has_marked(self, earlier: Record, id: BallId) -> Bool {
-  identical(@wins, earlier.wins) and every other: BallId {
+  identical(@wins, earlier.wins) and identical(@skipped, earlier.skipped) and every other: BallId {
     @hinted.has(other) == (other == id or earlier.hinted.has(other))
   }
 }
 
 // Sets the ball aside, unless it has a win, which has to stay in the record.
 pub fn Record.skip(edit self, id: BallId) {
+  claim @has_skipped(old self, id)
+
   if not @wins.has(id) { @skipped.add(id) }
+}
+
+// Whether this is the earlier record, with that ball skipped too if it has no win.
+pub spec fn Record.has_skipped(self, earlier: Record, id: BallId) -> Bool {
+  identical(@wins, earlier.wins) and identical(@hinted, earlier.hinted) and every other: BallId {
+    @skipped.has(other) == (earlier.skipped.has(other) or (other == id and not @wins.has(id)))
+  }
 }
 
 // Enters a win that the player has just made, unless the ball has one that's as good.
@@ -60,13 +71,17 @@ pub fn Record.enter(edit self, id: BallId, swaps: Size) {
   @wins[id] = win
 }
 
-// Whether this is the earlier record, with the better of its win for the ball and the new one.
+// Whether this is the earlier record, with the better of its win for the ball and the new one, and
+// with that ball no longer skipped.
 pub spec fn Record.has_entered(self, earlier: Record, id: BallId, swaps: Size) -> Bool {
   win = Win { swaps, has_hints: earlier.hinted.has(id) }
   best = if earlier.wins.get(id) is some(was) and is_no_worse(was, win) { was } else { win }
   @wins.get(id) == best
     and (every other: BallId { other == id or @wins.get(other) == earlier.wins.get(other) })
     and identical(@hinted, earlier.hinted)
+    and every other: BallId {
+      @skipped.has(other) == (other != id and earlier.skipped.has(other))
+    }
 }
 
 // The number of the ball that `next` deals to a player who is on the `current` one.

@@ -15,7 +15,7 @@ pub type Session {
   palette: ColorSupport,
   pub readonly has_ended: Bool = false,
 }
-  // No command loses a win, makes one worse or takes back a hint.
+  // No command loses a win, makes one worse, takes back a hint or forgets a skipped ball.
   claim every method { @record.keeps(old @record) }
 
 const help = """
@@ -84,6 +84,11 @@ pub fn Session.answer(edit self, line: Str) -> Text {
         and win.has_hints == @record.hinted.has(id))
   }
 
+  // The player isn't sent back to a ball that was set aside, or left on the same one.
+  claim if commands.parse(line) returns command and command is :next(_) | :skip {
+    not @record.skipped.has(@game.id()) and @game.id() != (old @game).id()
+  }
+
   command = commands.parse(line) catch mistake { return mistake.message }
   @run(command)
 }
@@ -118,7 +123,7 @@ spec fn is_fresh(game: Game, level: Level) -> Bool {
     and game.ball().is_solvable_in(level.par)
 }
 
-// Whether the command has done to the record what it should, and `next` has gone by it.
+// Whether the command has done to the record what it should, and `next` or `skip` has gone by it.
 spec fn is_recorded(command: Command, was: Session, now: Session) -> Bool {
   (ball, id) = (was.game.ball(), was.game.id())
   match command {
@@ -127,6 +132,8 @@ spec fn is_recorded(command: Command, was: Session, now: Session) -> Bool {
     :hint if not ball.is_solved() => now.record.has_marked(was.record, id)
     :next(_) =>
       identical(now.record, was.record) and was.record.is_next(now.game.level, now.game.number, id)
+    :skip => now.record.has_skipped(was.record, id)
+      and was.record.is_next(now.game.level, now.game.number, id)
     else => identical(now.record, was.record)
   }
 }
