@@ -587,6 +587,48 @@ fn expect_refusal(arguments: Str, message: Str) {
     == CommandResult { exit_code: 1, stderr: "folds: {message}\n" }
 }
 
+fn in_progress(ball: Str) -> Text {
+  "\"game.sav\": it has a game in progress on {ball}. Leave out --level and --ball to resume it"
+}
+
+test "a game in progress outlasts the same command, another level and a mistyped ball"
+    with scenarios {
+  with_tool(() => {
+    _ = words("--ball 1 --save game.sav", "skip\n18g\n")
+    expect_refusal("--ball 1 --save game.sav", in_progress("easy 2"))
+    expect_refusal("--level hard --save game.sav", in_progress("easy 2"))
+    expect words("--level easy --ball 2 --save game.sav", "record\nundo\nquit\n") == """
+      Welcome back.
+      Faces still wrong: b, g, h and l.
+      Ball 2, easy. Swaps: 1. Par: 3.
+      easy 1: skipped
+      Balls solved: 0. Without hints: 0.
+      Took back a swap.
+      Faces still wrong: b, e, f, g, h and l.
+      Ball 2, easy. Swaps: 0. Par: 3.
+      Goodbye.
+      """
+
+    // A count of 0 and a solved ball can be left, but a ball that's swapped after its win can't.
+    expect words("--ball 1 --save game.sav", "2g\n12y\n24b\n") == words("-b 1", "2g\n12y\n24b\n")
+    past_win = "19y\n21y\n22p\n22g\n"
+    expect words("--ball 2 --save game.sav", past_win) == words("-b 2", past_win)
+    expect_refusal("--ball 22 --save game.sav", in_progress("easy 2"))
+    expect words("--save game.sav", "undo\nrecord\nquit\n") == """
+      Welcome back.
+      Faces still wrong: g and h.
+      Ball 2, easy. Swaps: 4. Par: 3.
+      Took back a swap.
+      Solved in 3 swaps, right on par! Type new for another ball.
+      Ball 2, easy. Swaps: 3. Par: 3.
+      easy 1: 3 swaps, right on par
+      easy 2: 3 swaps, right on par
+      Balls solved: 2. Without hints: 2.
+      Goodbye.
+      """
+  })
+}
+
 test "a file that isn't a whole save is refused and left alone, whatever the options"
     with scenarios {
   with_tool(() => {
