@@ -61,6 +61,15 @@ fn keep(edit file: SaveFile?, session: Session) {
 }
 
 fn play(options: Options) {
+  // No option throws away a game in progress: if play starts at all, it starts from that game.
+  claim before Session.new(game, _, _) {
+    every SaveFile.open(_) returned saved {
+      if saved is some((was, _)) and was.swap_count() > 0 and not was.ball().is_solved() {
+        identical(game, was)
+      }
+    }
+  }
+
   // What the session's claims describe is what's printed.
   claim before io.write_stdout(text) {
     if Session.answer called {
