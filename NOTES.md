@@ -1,10 +1,7 @@
 # Notes
 
 ## Open questions about the spec
-- What should `skip` do on a ball that already has a win in the record? The ticket has it listed as
-  skipped and counted in neither total, "however far I've got with it", but that would lose the win,
-  against rule 8. So the win stays, and the ball isn't marked. The answer is still the ticket's
-  `Skipped easy 1. Here's a new ball.`, and `next` and `skip` pass over the ball, as it's won.
+None.
 
 ## Rules that must always hold
 1. The three units at a corner always have three different colors.
@@ -22,6 +19,7 @@
 9. However the program is stopped, my file opens again, with every change whose answer I saw.
 10. `next` and `skip` never deal a ball that's skipped.
 11. A save from before there was `skip` still opens, with no ball skipped.
+12. No option throws away a game in progress.
 
 ## Other rules
 - A chain with a glued unit is refused whole.
@@ -36,6 +34,7 @@
 - `next` passes over the ball I'm on only at that ball's own level.
 - `skip` marks the ball I'm on as skipped, unless it has a win, and then deals as a plain `next` does.
   Only solving the ball takes the mark off. A hinted ball stays hinted, and its swaps aren't kept.
+- `skip` on a ball that has a win gives the usual answer, as in `Skipped easy 1. Here's a new ball.`
 - `record` lists a skipped ball once, in its usual place, and counts it in neither total.
 - Commands can be in either case. A line that isn't a command gets a one-line answer on standard
   output, and the game goes on.

@@ -70,6 +70,8 @@ pub spec fn Game.history(self) -> [Ball] {
 
 pub fn Game.swap_count(self) -> Size { @reversals.size }
 
+pub fn Game.is_in_progress(self) -> Bool { @swap_count() > 0 and not @ball().is_solved() }
+
 // No play leads to a dead end.
 pub proof fn Game.can_be_won(self) {
   claim any count: Size { @ball().is_solvable_in(count) }

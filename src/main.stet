@@ -18,7 +18,8 @@ data Options {
   // play this numbered ball, and not a random one
   ball: Size?,
   // keep the game, the record and which balls are hinted in FILE, and resume the game if FILE
-  // exists. A different --level or --ball starts a fresh game, and keeps the rest
+  // exists. A different --level or --ball starts a fresh game, and keeps the rest. That's refused
+  // if the saved game is in progress: it has swaps, and its ball isn't solved
   save: cli.File?,
 }
 
@@ -28,6 +29,20 @@ Options is cli.Cli {
 
 // How the program starts.
 data Opening { game: Game, record: Record, is_resumed: Bool }
+
+fn asks_for_another(level: Level?, number: Size?, game: Game) -> Bool {
+  (level is not none and level != game.level) or (number is not none and number != game.number)
+}
+
+// Returns what the file holds, and refuses options that would throw away a game in progress.
+fn load(edit file: SaveFile, options: Options) -> (Game, Record)? {
+  (game, record) = try file.open()
+  if game.is_in_progress() and asks_for_another(options.level, options.ball, game) {
+    fail file.failure(:in_progress(game.id()))
+  }
+
+  (game, record)
+}
 
 // Resumes the saved game, unless the options ask for another ball.
 fn opening(level: Level?, number: Size?, take saved: (Game, Record)?) -> Opening {
@@ -41,9 +56,7 @@ fn opening(level: Level?, number: Size?, take saved: (Game, Record)?) -> Opening
     return Opening { game: first, record: Record(), is_resumed: false }
   }
 
-  if (level is none or level == game.level) and (number is none or number == game.number) {
-    return Opening { game, record, is_resumed: true }
-  }
+  if not asks_for_another(level, number, game) { return Opening { game, record, is_resumed: true } }
 
   fresh = Game(level else game.level, number else dealing.random_number())
   Opening { game: fresh, record, is_resumed: false }
@@ -97,7 +110,7 @@ fn play(options: Options) {
   }
 
   var file = options.save.map(name => SaveFile(name.path()))
-  saved = if edit file is some(named) { named.open() } else { none }
+  saved = if edit file is some(named) { load(edit named, options) } else { none }
   Opening { game, record, is_resumed } = opening(options.level, options.ball, saved)
   var session = Session(game, terminal.palette(:output), record)
   var input = io.stdin()

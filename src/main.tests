@@ -629,6 +629,24 @@ test "a game in progress outlasts the same command, another level and a mistyped
   })
 }
 
+test "options that differ from a game in progress are refused, and leave its file alone"
+    with scenarios {
+  with_tool(() => {
+    _ = words("-s game.sav -b 1", "2g\n")
+    before = read_file_bytes("game.sav")
+    for options in ["-b 0", "-l easy -b 11", "-l medium", "-l medium -b 1"] {
+      expect_refusal("-s game.sav {options}", in_progress("easy 1"))
+      expect read_file_bytes("game.sav") == before
+    }
+
+    for options in ["", "-b 1", "-l easy", "-l easy -b 1"] {
+      expect words("-s game.sav {options}").starts_with("Welcome back.\n")
+    }
+
+    expect words("-s game.sav", each("new 2\n", "next\n", "skip\n")).contains("Ball 2, easy.")
+  })
+}
+
 test "a file that isn't a whole save is refused and left alone, whatever the options"
     with scenarios {
   with_tool(() => {

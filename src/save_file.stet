@@ -8,6 +8,7 @@ import io
 import system { Disk, FsError, OpenFile, Overwrite }
 import tasks
 import unix { FileInfo }
+import ./dealing { BallId }
 import ./game { Game }
 import ./record { Record }
 import ./save
@@ -18,13 +19,23 @@ pub type SaveFile {
   contents: List<u8> = [],  // what the locked file holds, as this version would write it
 }
 
-pub type Problem = in_use | flawed(save.Flaw) | unopened(FsError) | unsaved(FsError)
+pub type Problem =
+  | in_use
+  | in_progress(BallId)
+  | flawed(save.Flaw)
+  | unopened(FsError)
+  | unsaved(FsError)
+
 pub data Failure { path: Text, problem: Problem }
 
 pub Failure is Shown {
   fn text(self) -> LogLine {
     match @problem {
       :in_use => "{@path}: another game is using it"
+      :in_progress(BallId { level, number }) => {
+        advice: LogLine = "Leave out --level and --ball to resume it"
+        "{@path}: it has a game in progress on {level.name} {number}. {advice}"
+      }
       :flawed(flaw) => "{@path}: {flaw.message}"
       :unopened(reason) => "{@path}: can't open it: {reason}"
       :unsaved(reason) => "{@path}: can't save it: {reason}"
@@ -34,7 +45,7 @@ pub Failure is Shown {
 
 pub fn SaveFile.new(take path: Path) -> SaveFile { SaveFile { path } }
 
-fn SaveFile.failure(self, problem: Problem) -> Failure {
+pub fn SaveFile.failure(self, problem: Problem) -> Failure {
   Failure { path: @path.display(), problem }
 }
 
