@@ -2,7 +2,7 @@
 import codec
 import tasks
 import server/scenarios {
-  CommandResult, HostProcess, becomes_true, power_loss, read_file_bytes, run_command,
+  CommandResult, HostProcess, becomes_true, main_host, power_loss, read_file_bytes, run_command,
   set_disk_fault, start_command, write_file,
 }
 
@@ -806,5 +806,51 @@ test "games that race for one file lose no win" with scenarios {
       expect outcome.exit_code == 0 or (outcome.exit_code == 1 and outcome.stdout == "")
       expect record.contains("easy {at + 1}: 3 swaps") == (outcome.exit_code == 0)
     }
+  })
+}
+
+const changed_message = "folds: \"game.sav\": something else has changed it\n"
+
+fn contents_of(path: Str) -> List<u8> { read_file_bytes(path) else panic("the file is missing") }
+
+// A save with a win on easy 1.
+fn other_save() -> List<u8> {
+  _ = words("-s other.sav -b 1", "2g\n12y\n24b\n")
+  contents_of("other.sav")
+}
+
+// How another program fills game.sav: in place, or with another file that takes its name.
+type Way = cp | mv
+
+fn put(way: Way, contents: [u8]) {
+  match way {
+    :cp => write_file("game.sav", contents)
+    :mv => {
+      write_file("x", contents)
+      main_host().run_function(() => io.rename("x", "game.sav", durable: false))
+    }
+  }
+}
+
+test "a save that's put over a running game's file stops the game, and stays" with scenarios {
+  with_tool(() => {
+    other = other_save()
+    game = playing("--ball 5 --save game.sav", "", "Swaps: 0.")
+    seen = game.stdout()
+    put(each(Way.all), other)
+    game.type_text("skip\n")
+    expect game.wait_for_exit(5s) == 1
+    expect game.stdout() == seen and game.stderr() == changed_message
+    expect contents_of("game.sav") == other
+  })
+}
+
+test "an identical copy doesn't end the game" with scenarios {
+  with_tool(() => {
+    game = playing("-s game.sav -b 1", "2g\n12y\n", "Swaps: 2.")
+    put(:mv, contents_of("game.sav"))
+    game.type_text("24b\nquit\n")
+    expect game.wait_for_exit(5s) == 0
+    expect words("-s game.sav", "record\n").contains("easy 1: 3 swaps")
   })
 }
