@@ -822,7 +822,9 @@ fn other_save() -> List<u8> {
 // How another program fills game.sav: in place, or with another file that takes its name.
 type Way = cp | mv
 
-fn put(way: Way, contents: [u8]) {
+// With none, it removes the file.
+fn put(way: Way, wanted: List<u8>?) {
+  contents = wanted else return scenarios.remove_file("game.sav")
   match way {
     :cp => write_file("game.sav", contents)
     :mv => {
@@ -852,5 +854,69 @@ test "an identical copy doesn't end the game" with scenarios {
     game.type_text("24b\nquit\n")
     expect game.wait_for_exit(5s) == 0
     expect words("-s game.sav", "record\n").contains("easy 1: 3 swaps")
+  })
+}
+
+// What something else may leave in game.sav, and whether the game should then carry on.
+table Tampering | is_harmless: Bool {
+  same_save     | true
+  no_file       | true
+  empty         | true
+  first_byte    | true
+  all_but_last  | true
+  other_save    | false
+  other_cut     | false
+  earlier_save  | false
+  one_bit_off   | false
+  one_byte_more | false
+  not_a_save    | false
+}
+
+// A game on easy 2 after one swap, with easy 1 skipped, and what the tampering would leave.
+fn game_to_tamper_with(tampering: Tampering) -> (HostProcess, List<u8>?) {
+  other = other_save()
+  _ = words("-s game.sav -b 1", "skip\n")
+  earlier = contents_of("game.sav")
+
+  // The game has either written its last save, or only read it.
+  (first_sitting, second_sitting) = each(("", "19y\n"), ("19y\n", ""))
+  _ = words("-s game.sav", first_sitting)
+  game = playing("-s game.sav", second_sitting, "Swaps: 1.")
+  own = contents_of("game.sav")
+  last = own.size - 1
+  contents: List<u8>? = match tampering {
+    :same_save => own
+    :no_file => none
+    :empty => copy own[..0]
+    :first_byte => copy own[..1]
+    :all_but_last => copy own[..last]
+    :other_save => other
+    :other_cut => copy other[..own.size / 2]
+    :earlier_save => earlier
+    :one_bit_off => own[..last] + [own[last] ^ 1]
+    :one_byte_more => concat([own, "\n"])
+    :not_a_save => copy "glue\n".bytes
+  }
+
+  (game, contents)
+}
+
+test "at a change, what the file holds decides, however it got there" with scenarios {
+  set_time_limit(120s)
+  with_tool(() => {
+    tampering = each(Tampering.all)
+    (game, contents) = game_to_tamper_with(tampering)
+    seen = game.stdout()
+    put(each(Way.all), contents)
+    game.type_text("21y\n")
+    game.close_input()
+    if tampering.is_harmless {
+      expect game.wait_for_exit(5s) == 0
+      expect words("-s game.sav", "record\n").contains("Swaps: 2. Par: 3.\neasy 1: skipped")
+    } else {
+      expect game.wait_for_exit(5s) == 1
+      expect game.stdout() == seen and game.stderr() == changed_message
+      expect read_file_bytes("game.sav") == contents
+    }
   })
 }
