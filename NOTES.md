@@ -43,5 +43,5 @@ None.
 - Output that can't be written ends the game at once, with exit code 1. If a pipe's reader has left,
   it ends quietly with 141.
 - A save file's folder has to exist. Resuming, and a command that changes nothing, don't write to it.
-- If the save file is removed during a game, the next change makes it again. If something else has
-  taken its name, saving fails, so that another game's record isn't overwritten.
+- If the file has other contents and another running game has it too, the message is
+  `something else has changed it`. If only the second is so, it's `another game is using it`.

@@ -16,12 +16,14 @@ import ./save
 pub type SaveFile {
   path: Path,
   locked: io.File? = none,
-  contents: List<u8> = [],  // what the locked file holds, as this version would write it
+  stored: List<u8> = [],   // the save that this game last read or wrote
+  encoded: List<u8> = [],  // that save as this version would write it
 }
 
 pub type Problem =
   | in_use
   | in_progress(BallId)
+  | changed
   | flawed(save.Flaw)
   | unopened(FsError)
   | unsaved(FsError)
@@ -36,6 +38,7 @@ pub Failure is Shown {
         advice: LogLine = "Leave out --level and --ball to resume it"
         "{@path}: it has a game in progress on {level.name} {number}. {advice}"
       }
+      :changed => "{@path}: something else has changed it"
       :flawed(flaw) => "{@path}: {flaw.message}"
       :unopened(reason) => "{@path}: can't open it: {reason}"
       :unsaved(reason) => "{@path}: can't save it: {reason}"
@@ -62,7 +65,7 @@ pub fn SaveFile.open(edit self) -> (Game, Record)? {
 
     // Some other file may be huge, so it isn't read to its end.
     if file.read_exact(0, save.signature.size) == copy save.signature.bytes {
-      @contents = file.read_all()
+      @stored = file.read_all()
     }
 
     @locked = file
@@ -70,32 +73,64 @@ pub fn SaveFile.open(edit self) -> (Game, Record)? {
     fail @failure(if e.reason is :busy { :in_use } else { :unopened(e.reason) })
   }
 
-  (game, record) = save.decode(@contents) catch flaw { fail @failure(:flawed(flaw)) }
+  (game, record) = save.decode(@stored) catch flaw { fail @failure(:flawed(flaw)) }
 
   // An older save spells the same game with other bytes, which mustn't count as a change.
-  @contents = save.encode(game, record)
+  @encoded = save.encode(game, record)
   (game, record)
 }
 
 // When this returns, the file holds the game and the record, and they're on the disk.
 pub fn SaveFile.keep(edit self, game: Game, record: Record) {
   contents = save.encode(game, record)
-  if contents == @contents { return }
+  if contents == @encoded { return }
   @replace(contents) catch e {
-    fail @failure(:unsaved(match e {
-      io.Error(error) => error.reason
-      FsError(reason) => reason
-    }))
+    fail match e {
+      Failure(failure) => failure
+      io.Error(error) => @failure(:unsaved(error.reason))
+      FsError(reason) => @failure(:unsaved(reason))
+    }
+  }
+}
+
+// Returns how many bytes of this game's last save the file has, or none if there's no file. Fails
+// if it holds anything else or another game has opened it, and otherwise leaves it locked.
+fn SaveFile.inspect(edit self) -> Size? {
+  loop {
+    if @locked is some(file) and has_name(file, @path) { return @intact_size(file) }
+    newcomer = file_details.open_regular_file(@path) catch e {
+      if e.reason is :missing { return none }
+      if e.reason is :is_folder | :not_file { fail @failure(:changed) }
+      fail e
+    }
+
+    // A shared lock keeps games out too, and can be had on a file that's read-only.
+    _ = @intact_size(newcomer)
+    newcomer.lock(0s, shared: true) catch io.Error { reason: :busy, .. } { fail @failure(:in_use) }
+    @locked = newcomer
+  }
+}
+
+// Fails unless the file holds this game's last save, whole or cut short.
+fn SaveFile.intact_size(self, file: io.File) -> Size {
+  claim never uses files except [files.read]
+  claim every contents: List<u8> {
+    if succeeds and io.holds(file.name, contents) {
+      @stored.starts_with(contents) and result == contents.size
+    }
   }
 
-  @contents = contents
+  found = file.read_all(max_bytes: @stored.size) catch e {
+    if e.reason is :too_large | :changed { fail @failure(:changed) }
+    fail e
+  }
+
+  if not @stored.starts_with(found) { fail @failure(:changed) }
+  found.size
 }
 
 fn SaveFile.replace(edit self, contents: [u8]) {
-  // Any file but the one that this game locked may have another game's wins, so it's left alone.
-  is_ours = @locked is some(file) and has_name(file, @path)
-  overwrite: Overwrite = if is_ours { :writable } else { :nothing }
-
+  overwrite: Overwrite = if @inspect() is none { :nothing } else { :writable }
   target = file_details.resolve_link(@path)
   if target.display().ends_with("/") { fail FsError.is_folder }
   name = target.name() else fail FsError.invalid
@@ -111,6 +146,8 @@ fn SaveFile.replace(edit self, contents: [u8]) {
   }
 
   @locked = draft
+  @stored = contents
+  @encoded = contents
   io.sync_parent(target)
 }
 

@@ -84,9 +84,45 @@ test "a file that another game has made since is never replaced" {
     io.remove("game.sav")
   }
 
-  _ = started()
-  expect first.keep(after_swap(), Record()) fails Failure { problem: :unsaved(:exists), .. }
-  expect saved_swaps() == 0
+  var second = started()
+  second.keep(after_swap(), Record())
+  _ = take second
+  expect first.keep(Game(:easy, 2), Record()) fails Failure { problem: :changed, .. }
+  expect saved_swaps() == 1
+}
+
+fn replace_with_copy() { io.save("game.sav", io.read("game.sav")) }
+
+test "an identical copy that another running game has opened is left to that game" {
+  var first = started(), second = SaveFile("game.sav")
+  replace_with_copy()
+  expect second.open() is not none
+  if each(false, true) { Fs.write_file("game.sav", []) }
+  before = io.read("game.sav")
+  expect first.keep(after_swap(), Record()) fails Failure { problem: :in_use, .. }
+  expect io.read("game.sav") == before
+  second.keep(after_swap(), Record())
+}
+
+test "a game that has carried on from an identical copy keeps others out again" {
+  var file = started()
+  replace_with_copy()
+  file.keep(after_swap(), Record())
+  expect saved_swaps() fails Failure { problem: :in_use, .. }
+}
+
+test "a folder or a pipe that has taken the name is left alone" {
+  var file = started()
+  io.remove("game.sav")
+  if each(false, true) {
+    io.make_folders("game.sav")
+  } else {
+    file_details.make_pipe("game.sav", 0o600)
+  }
+
+  before = io.stat("game.sav")
+  expect file.keep(after_swap(), Record()) fails Failure { problem: :changed, .. }
+  expect io.stat("game.sav") == before
 }
 
 test "a name that ends in a slash makes no file" {
