@@ -857,6 +857,17 @@ test "an identical copy doesn't end the game" with scenarios {
   })
 }
 
+test "quit makes the save again if its file has been removed or emptied" with scenarios {
+  with_tool(() => {
+    write_file("game.sav", other_save())
+    game = playing("-s game.sav", "", "Swaps: 3.")
+    if each(true, false) { put(:cp, none) } else { write_file("game.sav", "") }
+    game.type_text("quit\n")
+    expect game.wait_for_exit(5s) == 0 and game.stdout().ends_with("Goodbye.\n")
+    expect words("-s game.sav", "record\n").contains("easy 1: 3 swaps")
+  })
+}
+
 // What something else may leave in game.sav, and whether the game should then carry on.
 table Tampering | is_harmless: Bool {
   same_save     | true
