@@ -912,18 +912,20 @@ fn game_to_tamper_with(tampering: Tampering) -> (HostProcess, List<u8>?) {
   (game, contents)
 }
 
-test "at a change, what the file holds decides, however it got there" with scenarios {
+test "at a change and on leaving, what the file holds decides, however it got there"
+    with scenarios {
   set_time_limit(120s)
   with_tool(() => {
     tampering = each(Tampering.all)
     (game, contents) = game_to_tamper_with(tampering)
     seen = game.stdout()
     put(each(Way.all), contents)
-    game.type_text("21y\n")
+    (input, swaps) = each(("21y\n", 2), ("quit\n", 1), ("", 1))
+    game.type_text(input)
     game.close_input()
     if tampering.is_harmless {
       expect game.wait_for_exit(5s) == 0
-      expect words("-s game.sav", "record\n").contains("Swaps: 2. Par: 3.\neasy 1: skipped")
+      expect words("-s game.sav", "record\n").contains("Swaps: {swaps}. Par: 3.\neasy 1: skipped")
     } else {
       expect game.wait_for_exit(5s) == 1
       expect game.stdout() == seen and game.stderr() == changed_message
