@@ -20,6 +20,7 @@ None.
 10. `next` and `skip` never deal a ball that's skipped.
 11. A save from before there was `skip` still opens, with no ball skipped.
 12. No option throws away a game in progress.
+13. When I leave with exit code 0, my file holds my game and my record.
 
 ## Other rules
 - A chain with a glued unit is refused whole.
@@ -42,6 +43,7 @@ None.
   input that can't be read with 1.
 - Output that can't be written ends the game at once, with exit code 1. If a pipe's reader has left,
   it ends quietly with 141.
-- A save file's folder has to exist. Resuming, and a command that changes nothing, don't write to it.
+- A save file's folder has to exist. Resuming doesn't write to the file, and a command that changes
+  nothing doesn't look at it, apart from `quit`.
 - If the file has other contents and another running game has it too, the message is
   `something else has changed it`. If only the second is so, it's `another game is using it`.

@@ -19,7 +19,9 @@ data Options {
   ball: Size?,
   // keep the game, the record and which balls are hinted in FILE, and resume the game if FILE
   // exists. A different --level or --ball starts a fresh game, and keeps the rest. That's refused
-  // if the saved game is in progress: it has swaps, and its ball isn't solved
+  // if the saved game is in progress: it has swaps, and its ball isn't solved. At each change and
+  // when you leave, FILE is made again if it's gone, empty or cut short. If it holds anything else,
+  // or another game has opened it, this game stops and leaves it alone
   save: cli.File?,
 }
 
@@ -62,15 +64,15 @@ fn opening(level: Level?, number: Size?, take saved: (Game, Record)?) -> Opening
   Opening { game: fresh, record, is_resumed: false }
 }
 
-fn keep(edit file: SaveFile?, session: Session) {
+fn keep(edit file: SaveFile?, session: Session, is_leaving: Bool) {
   claim (file is none) == (old file is none)
   claim if file is none { SaveFile.keep never called }
   claim if succeeds and file is not none { SaveFile.keep returned _ }
-  claim before SaveFile.keep(_, game, record) {
-    identical(game, session.game) and identical(record, session.record)
+  claim before SaveFile.keep(_, game, record, leaves) {
+    identical(game, session.game) and identical(record, session.record) and leaves == is_leaving
   }
 
-  if edit file is some(opened) { opened.keep(session.game, session.record) }
+  if edit file is some(opened) { opened.keep(session.game, session.record, is_leaving) }
 }
 
 fn play(options: Options) {
@@ -104,23 +106,31 @@ fn play(options: Options) {
   }
 
   // With a file, nothing is printed until the session has been saved as it is after that answer.
-  claim before keep(_, _) { keep.calls.size == Session.answer.calls.size }
+  claim before keep(_, _, _) {
+    keep.calls.size == Session.answer.calls.size or last io.Reader.read_line returned none
+  }
+
   claim before io.write_stdout(_) {
     keep.calls.size == 1 + Session.answer.calls.size and last keep returned _
   }
+
+  // However play ends well, its last save was one that looks at the file.
+  claim if succeeds { last keep(_, _, is_leaving) returned _ and is_leaving }
 
   var file = options.save.map(name => SaveFile(name.path()))
   saved = if edit file is some(named) { load(edit named, options) } else { none }
   Opening { game, record, is_resumed } = opening(options.level, options.ball, saved)
   var session = Session(game, terminal.palette(:output), record)
   var input = io.stdin()
-  keep(edit file, session)
+  keep(edit file, session, is_leaving: false)
   io.write_stdout("{session.greeting(is_resumed)}\n")
   while not session.has_ended and input.read_line() is some(line) {
     reply = session.answer(line.utf8_lossy())
-    keep(edit file, session)
+    keep(edit file, session, is_leaving: session.has_ended)
     io.write_stdout("{reply}\n")
   }
+
+  if not session.has_ended { keep(edit file, session, is_leaving: true) }
 }
 
 fn main() -> u8 {

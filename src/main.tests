@@ -868,6 +868,18 @@ test "quit makes the save again if its file has been removed or emptied" with sc
   })
 }
 
+test "a save from before skip that's cut short during the game is made again" with scenarios {
+  with_tool(() => {
+    contents = codec.from_hex(save_before_skip.replace("\n", "")) else panic("it's hex")
+    write_file("game.sav", contents)
+    game = playing("-s game.sav", "", "Swaps: 1.")
+    write_file("game.sav", contents[..contents.size - 1])
+    game.close_input()
+    expect game.wait_for_exit(5s) == 0
+    expect words("-s game.sav", "record\n").contains("hard 102: 7 swaps")
+  })
+}
+
 // What something else may leave in game.sav, and whether the game should then carry on.
 table Tampering | is_harmless: Bool {
   same_save     | true

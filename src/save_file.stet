@@ -80,16 +80,32 @@ pub fn SaveFile.open(edit self) -> (Game, Record)? {
   (game, record)
 }
 
-// When this returns, the file holds the game and the record, and they're on the disk.
-pub fn SaveFile.keep(edit self, game: Game, record: Record) {
+// Saves the game and the record if they've changed. If they haven't, it only looks at the file when
+// the player is leaving, which is the last chance to make it again.
+pub fn SaveFile.keep(edit self, game: Game, record: Record, is_leaving: Bool = false) {
+  claim if succeeds and is_leaving { SaveFile.store returned _ }
+
   contents = save.encode(game, record)
-  if contents == @encoded { return }
-  @replace(contents) catch e {
+  if contents == @encoded and not is_leaving { return }
+  @store(contents) catch e {
     fail match e {
       Failure(failure) => failure
       io.Error(error) => @failure(:unsaved(error.reason))
       FsError(reason) => @failure(:unsaved(reason))
     }
+  }
+}
+
+// Saves until the file is seen to hold the save, since it may be changed while the disk syncs.
+fn SaveFile.store(edit self, contents: [u8]) {
+  claim if succeeds {
+    @encoded == contents and last SaveFile.inspect returned intact and intact == @stored.size
+  }
+
+  loop {
+    intact = @inspect()
+    if intact == @stored.size and @encoded == contents { return }
+    @replace(contents, intact)
   }
 }
 
@@ -129,8 +145,8 @@ fn SaveFile.intact_size(self, file: io.File) -> Size {
   found.size
 }
 
-fn SaveFile.replace(edit self, contents: [u8]) {
-  overwrite: Overwrite = if @inspect() is none { :nothing } else { :writable }
+fn SaveFile.replace(edit self, contents: [u8], intact: Size?) {
+  overwrite: Overwrite = if intact is none { :nothing } else { :writable }
   target = file_details.resolve_link(@path)
   if target.display().ends_with("/") { fail FsError.is_folder }
   name = target.name() else fail FsError.invalid

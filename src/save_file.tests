@@ -100,6 +100,11 @@ test "an identical copy that another running game has opened is left to that gam
   if each(false, true) { Fs.write_file("game.sav", []) }
   before = io.read("game.sav")
   expect first.keep(after_swap(), Record()) fails Failure { problem: :in_use, .. }
+  expect first.keep(Game(:easy, 1), Record(), is_leaving: true) fails Failure {
+    problem: :in_use,
+    ..,
+  }
+
   expect io.read("game.sav") == before
   second.keep(after_swap(), Record())
 }
@@ -128,4 +133,21 @@ test "a folder or a pipe that has taken the name is left alone" {
 test "a name that ends in a slash makes no file" {
   expect started("games/") fails Failure { problem: :unsaved(:is_folder), .. }
   expect Fs.files.is_empty()
+}
+
+test "leaving writes nothing to a file that holds the save, even a read-only copy" {
+  var file = started()
+  if each(false, true) { replace_with_copy() }
+  file_details.chmod("game.sav", each(0o644, 0o444))
+  before = io.stat("game.sav")
+  Fs.free_bytes = 0
+  file.keep(Game(:easy, 1), Record(), is_leaving: true)
+  expect io.stat("game.sav") == before
+}
+
+test "a command that changes nothing doesn't look at the file" {
+  var file = started()
+  Fs.write_file("game.sav", "glue")
+  file.keep(Game(:easy, 1), Record())
+  expect io.read_text("game.sav") == "glue"
 }
