@@ -945,3 +945,19 @@ test "at a change and on leaving, what the file holds decides, however it got th
     }
   })
 }
+
+test "a save that's moved into place while a slow disk syncs stops the game, and stays"
+    with scenarios {
+  with_tool(() => {
+    other = other_save()
+    game = playing("-s game.sav -b 1", "", "Swaps: 0.")
+    seen = game.stdout()
+    set_disk_fault(:slow(2s))
+    game.type_text("2g\n")
+    scenarios.wait(200ms)
+    put(:mv, other)
+    expect game.wait_for_exit(20s) == 1
+    expect game.stdout() == seen and game.stderr() == changed_message
+    expect contents_of("game.sav") == other
+  })
+}
