@@ -1,5 +1,6 @@
 // These tests run the real main on a simulated machine.
 import codec
+import sim
 import tasks
 import server/scenarios {
   CommandResult, HostProcess, becomes_true, main_host, power_loss, read_file_bytes, run_command,
@@ -959,5 +960,57 @@ test "a save that's moved into place while a slow disk syncs stops the game, and
     expect game.wait_for_exit(20s) == 1
     expect game.stdout() == seen and game.stderr() == changed_message
     expect contents_of("game.sav") == other
+  })
+}
+
+const operation_limit = 50  // more file operations than one save makes
+
+// Makes a swap, and has `tamper` run just before one of that save's file operations, each in turn.
+// Then it quits. Returns none once there are no more operations.
+fn tampered_during_save(tamper: concurrent fn()) -> HostProcess? {
+  game = playing("-s game.sav -b 1", "", "Swaps: 0.")
+  if each(false, true) { put(:cp, none) }
+  operation = each(1..=operation_limit)
+  (_, tampered) = sim.pause_at_file_operation(
+    operation,
+    1m,
+    () => {
+      game.type_text("2g\n")
+      expect becomes_true(5s, () => game.stdout().contains("Swaps: 1.") or game.exit_code() == 1)
+    },
+    _ => tamper(),
+  )
+
+  if tampered is none { return none }
+  expect operation < operation_limit
+  if game.exit_code() is none { game.type_text("quit\n") }
+  game
+}
+
+test "another save is never overwritten, at whatever point of a save it arrives" with scenarios {
+  set_time_limit(120s)
+  with_tool(() => {
+    (way, other) = (each(Way.all), other_save())
+    game = tampered_during_save(() => put(way, other)) else return
+    expect game.wait_for_exit(5s) == 1 and game.stderr() == changed_message
+    expect contents_of("game.sav") == other
+    expect main_host().edit_disk(disk => disk.files.keys().sorted()) == ["game.sav", "other.sav"]
+  })
+}
+
+test "the game carries on, at whatever point of a save its file is copied, cut or removed"
+    with scenarios {
+  set_time_limit(120s)
+  with_tool(() => {
+    way = each(Way.all)
+    kept: Size? = each(none, 0, 50, 1_000_000)
+    game = tampered_during_save(() => {
+      own = read_file_bytes("game.sav") else []
+      put(way, kept.map(size => copy own.first_items(size)))
+    }) else return
+
+    expect game.wait_for_exit(5s) == 0 and game.stderr() == ""
+    expect words("-s game.sav").ends_with("Ball 1, easy. Swaps: 1. Par: 3.")
+    expect main_host().edit_disk(disk => disk.files.keys()) == ["game.sav"]
   })
 }
