@@ -2,13 +2,12 @@
 //
 // The lock is on the file and not on a name beside it, so it holds through a link, leaves nothing
 // behind and ends with the process. A save replaces the file, so the new one is locked before it
-// gets the name. `io.save` can't do that, which is why this module uses the Disk port itself.
+// gets the name.
 import file_details
 import io
-import system { Disk, FsError, OpenFile, Overwrite }
-import tasks
-import unix { FileInfo }
+import system { Disk, FsError }
 import ./dealing { BallId }
+import ./draft { Draft }
 import ./game { Game }
 import ./record { Record }
 import ./save
@@ -146,53 +145,25 @@ fn SaveFile.intact_size(self, file: io.File) -> Size {
 }
 
 fn SaveFile.replace(edit self, contents: [u8], intact: Size?) {
-  overwrite: Overwrite = if intact is none { :nothing } else { :writable }
-  target = file_details.resolve_link(@path)
-  if target.display().ends_with("/") { fail FsError.is_folder }
-  name = target.name() else fail FsError.invalid
-  folder = match FileInfo.open_parent(target, :manage) {
-    :ok(opened) => opened
-    :failed(reason) => fail reason
-  }
-
-  draft = io.File.of(new_draft(folder, name.bytes, overwrite), @path.display())
-  publish(draft, contents) catch e {
-    _ = Disk.unlink(draft.handle)
-    fail e
-  }
-
-  @locked = draft
-  @stored = contents
-  @encoded = contents
-  io.sync_parent(target)
-}
-
-// A game that found no file and is trying to make it keeps other drafts out for a moment. That
-// mustn't stop the game that got there first, so this waits.
-fn new_draft(folder: OpenFile, name: [u8], overwrite: Overwrite) -> OpenFile {
-  loop {
-    match take Disk.draft(folder, name, overwrite, none) {
-      :ok(draft) => return draft
-      :failed(:busy) => if tasks.sleep(10ms) is not :woke { fail FsError.canceled }
-      :failed(reason) => fail reason
-    }
-  }
-}
-
-// Fills the draft, and gives it the file's name in one step, once it's locked and on the disk.
-fn publish(draft: io.File, contents: [u8]) {
+  // The draft only gets the file's name once it's locked and on the disk.
   claim before Disk.publish(_, _, _) {
     io.File.lock returned _ and io.File.add(_, contents) returned _ and io.File.sync returned _
   }
 
-  draft.lock(0s)
-  draft.add(contents)
-  draft.sync()
-  match Disk.publish(draft.handle, even_if_canceled: false, stays_open: true) {
-    :done => {}
-    :failed(reason) => fail draft.error(reason)
-    :timed_out | :canceled | :malformed => fail draft.error(:other)
+  target = file_details.resolve_link(@path)
+  draft = Draft(target, if intact is none { :nothing } else { :writable })
+  {
+    draft.fill(contents)
+    draft.publish()
+  } catch e {
+    draft.discard()
+    fail e
   }
+
+  @locked = draft.into_file()
+  @stored = contents
+  @encoded = contents
+  io.sync_parent(target)
 }
 
 fn has_name(file: io.File, path: Path) -> Bool {
