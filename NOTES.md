@@ -21,6 +21,7 @@ None.
 11. A save from before there was `skip` still opens, with no ball skipped.
 12. No option throws away a game in progress.
 13. When I leave with exit code 0, my file holds my game and my record.
+14. Saving never overwrites contents that this game didn't read or write, apart from README.md's limit.
 
 ## Other rules
 - A chain with a glued unit is refused whole.

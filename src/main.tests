@@ -953,6 +953,8 @@ test "a save that's moved into place while a slow disk syncs stops the game, and
     other = other_save()
     game = playing("-s game.sav -b 1", "", "Swaps: 0.")
     seen = game.stdout()
+    can_trade_names = each(true, false)
+    main_host().edit_disk(disk => { disk.supports_swaps = can_trade_names })
     set_disk_fault(:slow(2s))
     game.type_text("2g\n")
     scenarios.wait(200ms)
@@ -961,6 +963,11 @@ test "a save that's moved into place while a slow disk syncs stops the game, and
     expect game.stdout() == seen and game.stderr() == changed_message
     expect contents_of("game.sav") == other
   })
+}
+
+// The simulated machine starts with a folder called data.
+fn file_names() -> List<Text> {
+  main_host().run_function(() => io.list_names(".")).filter(name => name != "data")
 }
 
 const operation_limit = 50  // more file operations than one save makes
@@ -994,7 +1001,7 @@ test "another save is never overwritten, at whatever point of a save it arrives"
     game = tampered_during_save(() => put(way, other)) else return
     expect game.wait_for_exit(5s) == 1 and game.stderr() == changed_message
     expect contents_of("game.sav") == other
-    expect main_host().edit_disk(disk => disk.files.keys().sorted()) == ["game.sav", "other.sav"]
+    expect file_names() == ["game.sav", "other.sav"]
   })
 }
 
@@ -1011,6 +1018,6 @@ test "the game carries on, at whatever point of a save its file is copied, cut o
 
     expect game.wait_for_exit(5s) == 0 and game.stderr() == ""
     expect words("-s game.sav").ends_with("Ball 1, easy. Swaps: 1. Par: 3.")
-    expect main_host().edit_disk(disk => disk.files.keys()) == ["game.sav"]
+    expect file_names() == ["game.sav"]
   })
 }

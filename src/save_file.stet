@@ -6,6 +6,7 @@
 import file_details
 import io
 import system { Disk, FsError }
+import unix { FileControl }
 import ./dealing { BallId }
 import ./draft { Draft }
 import ./game { Game }
@@ -104,7 +105,7 @@ fn SaveFile.store(edit self, contents: [u8]) {
   loop {
     intact = @inspect()
     if intact == @stored.size and @encoded == contents { return }
-    @replace(contents, intact)
+    @try_replace(contents, intact)
   }
 }
 
@@ -119,7 +120,8 @@ fn SaveFile.inspect(edit self) -> Size? {
       fail e
     }
 
-    // A shared lock keeps games out too, and can be had on a file that's read-only.
+    // It's read first, so that another game's save is never locked. A shared lock keeps games out
+    // too, and can be had on a file that's read-only.
     _ = @intact_size(newcomer)
     newcomer.lock(0s, shared: true) catch io.Error { reason: :busy, .. } { fail @failure(:in_use) }
     @locked = newcomer
@@ -144,26 +146,44 @@ fn SaveFile.intact_size(self, file: io.File) -> Size {
   found.size
 }
 
-fn SaveFile.replace(edit self, contents: [u8], intact: Size?) {
-  // The draft only gets the file's name once it's locked and on the disk.
-  claim before Disk.publish(_, _, _) {
-    io.File.lock returned _ and io.File.add(_, contents) returned _ and io.File.sync returned _
-  }
+// Saves over what `inspect` found, or does nothing if the file has changed since.
+fn SaveFile.try_replace(edit self, contents: [u8], intact: Size?) {
+  claim before Disk.publish(_, _, _) { is_ready(contents, intact) }
+  claim before FileControl.swap_in(_, _, _, _) { is_ready(contents, intact) }
 
   target = file_details.resolve_link(@path)
   draft = Draft(target, if intact is none { :nothing } else { :writable })
-  {
+  is_placed = {
     draft.fill(contents)
-    draft.publish()
+    @inspect() == intact and @place(draft, intact)
   } catch e {
     draft.discard()
     fail e
   }
 
-  @locked = draft.into_file()
-  @stored = contents
-  @encoded = contents
+  if is_placed {
+    @locked = draft.into_file()
+    @stored = contents
+    @encoded = contents
+  } else {
+    draft.discard()
+  }
+
+  // Names that were traded back have to reach the disk too.
   io.sync_parent(target)
+}
+
+fn SaveFile.place(self, draft: Draft, intact: Size?) -> Bool {
+  size = intact else return draft.publish()
+  draft.replace(@locked else panic("inspect locks the file that it finds"), @stored[..size])
+}
+
+// Whether the draft is locked and on the disk, and the file has been found unchanged since then.
+spec fn is_ready(contents: [u8], intact: Size?) -> Bool {
+  io.File.lock(shared: false) returned _
+    and io.File.add(_, contents) returned _
+    and io.File.sync returned _
+    and after io.File.sync(_) returned _ { SaveFile.inspect returned intact }
 }
 
 fn has_name(file: io.File, path: Path) -> Bool {

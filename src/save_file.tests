@@ -151,3 +151,21 @@ test "a command that changes nothing doesn't look at the file" {
   file.keep(Game(:easy, 1), Record())
   expect io.read_text("game.sav") == "glue"
 }
+
+test "a disk that can't trade two names saves too" {
+  Fs.supports_swaps = false
+  var file = started()
+  file.keep(after_swap(), Record())
+  expect saved_swaps() fails Failure { problem: :in_use, .. }
+
+  _ = take file
+  expect saved_swaps() == 1
+  expect Fs.files.keys() == ["game.sav"]
+}
+
+test "a hard link keeps the older save" {
+  var file = started()
+  file_details.make_hard_link("game.sav", "link")
+  file.keep(after_swap(), Record())
+  expect saved_swaps("link") == 0
+}

@@ -46,6 +46,25 @@ END
 cmp before games/game.sav
 [ "$(ls -A games)" = game.sav ] || fail "a failed save left files: $(ls -A games)"
 
+# A save that's moved into place while the game saves without a pause is never lost.
+printf '2g\n12y\n24b\n' | "$PROGRAM" --ball 1 --save won.sav > out
+for run in $(seq 20); do
+  rm -f busy.sav
+  "$PROGRAM" --ball 1 --save busy.sav < /dev/null > out
+  cp won.sav other.sav
+  yes "$(printf '2g\nundo')" | timeout 20 "$PROGRAM" --save busy.sav > screen 2> errors &
+  (
+    grep -q 'Swaps: 1'
+    { sleep 0.05; mv other.sav busy.sav; } &
+    cat > /dev/null
+  ) < screen
+  status=0
+  wait $! || status=$?
+  [ "$status" = 1 ] || fail "run $run wasn't stopped: exit code $status"
+  echo 'folds: "busy.sav": something else has changed it' | diff - errors
+  cmp won.sav busy.sav
+done
+
 # After 1,000 tries at a swap, with hints among them, a resumed game answers as an unbroken one does.
 awk 'BEGIN {
   state = 1
