@@ -679,6 +679,13 @@ test "both kinds of help cover hints, the record, next and saving" with scenario
   })
 }
 
+test "--help says when a game is refused, makes its file again or stops" with scenarios {
+  with_tool(() => {
+    help = words("--help")
+    for rule in ["in progress", "made again", "leaves it alone"] { expect help.contains(rule) }
+  })
+}
+
 // What these sittings on one new file print after their greetings.
 fn answers_in_sittings(arguments: Str, inputs: [Str]) -> Text {
   _ = words("-s game.sav {arguments}")
