@@ -16,35 +16,27 @@ None.
    random `new` picks.
 8. A win in my record is one that I made, and it's never lost or made worse. A win on a hinted ball
    is never entered as one without hints.
-9. However the program is stopped, my file opens again, with every change whose answer I saw.
+9. However the program is stopped, my file opens again, with every change whose answer I saw. When I
+   leave with exit code 0, it holds my game and my record even if it was removed or cut meanwhile.
 10. `next` and `skip` never deal a ball that's skipped.
-11. A save from before there was `skip` still opens, with no ball skipped.
+11. Every save that an earlier version wrote still opens. One from before there was `skip` has no ball
+    skipped.
 12. No option throws away a game in progress.
-13. When I leave with exit code 0, my file holds my game and my record.
-14. Saving never overwrites contents that this game didn't read or write, apart from README.md's limit.
+13. Saving never overwrites contents that this game didn't read or write, apart from README.md's limit.
 
 ## Other rules
-- A chain with a glued unit is refused whole.
-- Par is the length of the scramble, even where a shorter solution exists.
 - Refused swaps, previews and hints don't count as swaps, and undo takes one off the count.
-- A solved ball doesn't end the program. It can still be swapped, which leaves its entered win alone.
-- A hint's solution isn't always the shortest.
-- `hint` on a solved ball suggests no swap, so it doesn't make the ball hinted.
+- A solved ball doesn't end the program, and can still be swapped.
 - The line that announces a win says "with hints" if the ball is hinted now, even if the record has
   an earlier win on it without hints.
-- `new` keeps the current level unless another is named. So does `--ball` with a saved game.
-- `next` passes over the ball I'm on only at that ball's own level.
-- `skip` marks the ball I'm on as skipped, unless it has a win, and then deals as a plain `next` does.
-  Only solving the ball takes the mark off. A hinted ball stays hinted, and its swaps aren't kept.
 - `skip` on a ball that has a win gives the usual answer, as in `Skipped easy 1. Here's a new ball.`
-- `record` lists a skipped ball once, in its usual place, and counts it in neither total.
 - Commands can be in either case. A line that isn't a command gets a one-line answer on standard
   output, and the game goes on.
-- The end of the input ends the game as `quit` does, with exit code 0. A bad option exits with 2, and
-  input that can't be read with 1.
-- Output that can't be written ends the game at once, with exit code 1. If a pipe's reader has left,
-  it ends quietly with 141.
-- A save file's folder has to exist. Resuming doesn't write to the file, and a command that changes
-  nothing doesn't look at it, apart from `quit`.
+- `quit` and the end of the input both exit with 0, and a bad option exits with 2. Input that can't be
+  read or output that can't be written ends the game at once with 1, or quietly with 141 if a pipe's
+  reader has left.
+- Resuming doesn't write to the save file, and nor does leaving if the save is whole. A command that
+  changes nothing doesn't look at the file, apart from `quit`.
 - If the file has other contents and another running game has it too, the message is
   `something else has changed it`. If only the second is so, it's `another game is using it`.
+- `new` keeps the current level unless another is named. So does `--ball` with a saved game.
