@@ -9,13 +9,38 @@ import server/scenarios {
 
 fn with_tool(scene: fn()) { scenarios.run(main, autostart: false, scene) }
 
-// What the game prints for these lines of input, after its greeting.
-fn answers(input: Str, arguments: Str = "--ball 1") -> Text {
+// What a run that ends well prints after its greeting, diagrams and all.
+fn without_greeting(input: Str, arguments: Str = "--ball 1") -> Text {
   greeting = run_command(arguments).stdout
   outcome = run_command(arguments, input: input)
   expect outcome.exit_code == 0 and outcome.stderr == ""
   copy (outcome.stdout.strip_prefix(greeting) else panic("the greeting comes first"))
 }
+
+// What a run that ends well prints from its greeting on, without the diagrams.
+fn without_diagrams(arguments: Str, input: Str = "") -> Text {
+  outcome = run_command(arguments, input: input)
+  expect outcome.exit_code == 0 and outcome.stderr == ""
+  outcome.stdout.split_text("\nfront ")
+    .map(part => copy (part.cut_text("\n\n").1 else part))
+    .join("")
+    .trim_suffix("\n")
+}
+
+fn expect_refusal(arguments: Str, message: Str) {
+  expect run_command(arguments, input: "2g\n")
+    == CommandResult { exit_code: 1, stderr: "folds: {message}\n" }
+}
+
+// Starts a game, and waits for its answer to the input.
+fn playing(arguments: Str, input: Str, answer: Str) -> HostProcess {
+  game = start_command(arguments)
+  game.type_text(input)
+  expect becomes_true(5s, () => game.stdout().contains(answer))
+  game
+}
+
+fn contents_of(path: Str) -> List<u8> { read_file_bytes(path) else panic("the file is missing") }
 
 test "the greeting shows the ball and its wrong faces" with scenarios {
   with_tool(() => {
@@ -30,7 +55,7 @@ test "the greeting shows the ball and its wrong faces" with scenarios {
 
 test "a swap is drawn, described and counted" with scenarios {
   with_tool(() => {
-    output = answers("2 green\n")
+    output = without_greeting("2 green\n")
     expect output.contains(" 2G ")
     expect output.contains("Swapped blue and green along 2B.\nFaces still wrong: c, g, i and j.")
     expect output.contains("Swaps: 1.")
@@ -39,7 +64,7 @@ test "a swap is drawn, described and counted" with scenarios {
 
 test "a refused swap or a mistake gets one line, and the game goes on" with scenarios {
   with_tool(() => {
-    expect answers("6p\n1r\n2b\n31r\nfold\n") == """
+    expect without_greeting("6p\n1r\n2b\n31r\nfold\n") == """
       Unit 1 is glued, so the chain 1P-6R can't swap.
       Unit 1 is glued.
       Unit 2 is already blue.
@@ -52,7 +77,7 @@ test "a refused swap or a mistake gets one line, and the game goes on" with scen
 
 test "faces lists the wrong faces in full" with scenarios {
   with_tool(() => {
-    expect answers("faces") == """
+    expect without_greeting("faces") == """
       (a)  1P  2B  3R  4B  5Y  lacks green; repeats blue
       (c)  2B  7Y 13P 14R  8Y  lacks green; repeats yellow
       (g) 26B 21R 12B 13P 22G  lacks yellow; repeats blue
@@ -64,7 +89,7 @@ test "faces lists the wrong faces in full" with scenarios {
 }
 
 test "nothing is read after quit" with scenarios {
-  with_tool(() => { expect answers("quit\n2g\n") == "Goodbye.\n" })
+  with_tool(() => { expect without_greeting("quit\n2g\n") == "Goodbye.\n" })
 }
 
 test "a bad option exits with 2" with scenarios {
@@ -76,17 +101,17 @@ test "a bad option exits with 2" with scenarios {
 test "a preview marks the chain that the swap then changes, and changes nothing itself"
     with scenarios {
   with_tool(() => {
-    preview = answers("preview 6 green\n")
+    preview = without_greeting("preview 6 green\n")
     expect preview.contains("#6R#") and preview.contains("#11G#")
     expect preview.contains("The chain 21R-11G-6R would spoil f.")
-    expect answers("preview 6 green\nshow\n") == preview + answers("show\n")
-    expect answers("6 green\n").contains("along 21R-11G-6R.")
+    expect without_greeting("preview 6 green\nshow\n") == preview + without_greeting("show\n")
+    expect without_greeting("6 green\n").contains("along 21R-11G-6R.")
   })
 }
 
 test "a preview marks a glued chain too, and its glued unit keeps its brackets" with scenarios {
   with_tool(() => {
-    lines = answers("preview 7 purple\n").lines().map(line => copy line)
+    lines = without_greeting("preview 7 purple\n").lines().map(line => copy line)
     expect lines.filter(line => line.has('#')) == [
       `    /            ##o##            \         /       \             /       \`,
       `   /         ##5Y#    [1P]         \       /         \           /         \`,
@@ -101,13 +126,13 @@ test "a preview marks a glued chain too, and its glued unit keeps its brackets" 
 
 test "a preview of a unit's own color draws nothing" with scenarios {
   with_tool(() => {
-    expect answers("preview 7 yellow\n") == "Unit 7 is already yellow.\n"
+    expect without_greeting("preview 7 yellow\n") == "Unit 7 is already yellow.\n"
   })
 }
 
 test "help gives the rules and every command, and leaves the game alone" with scenarios {
   with_tool(() => {
-    help = answers("help\n")
+    help = without_greeting("help\n")
     expect help.starts_with("Make every face show all five colors: Red, Green, Blue, Yellow")
     for command in [
       "12 red", "preview 12 red", "preview 12", "faces", "hint", "undo", "restart", "new hard 42",
@@ -116,13 +141,13 @@ test "help gives the rules and every command, and leaves the game alone" with sc
       expect help.contains("\n  {command}")
     }
 
-    expect answers("?\nshow\n") == help + answers("show\n")
+    expect without_greeting("?\nshow\n") == help + without_greeting("show\n")
   })
 }
 
 test "a preview of a unit lists its four chains" with scenarios {
   with_tool(() => {
-    expect answers("p 7") == """
+    expect without_greeting("p 7") == """
          red: The chain 7Y would spoil b.
        green: The chain 7Y would fix c, but spoil b.
         blue: The chain 15B-8Y-2B-7Y-12B would fix g, but spoil h.
@@ -134,25 +159,25 @@ test "a preview of a unit lists its four chains" with scenarios {
 
 test "undo and restart bring back the dealt ball" with scenarios {
   with_tool(() => {
-    dealt = answers("show\n")
-    expect answers("2g\n6g\nundo\nundo\nshow\n").ends_with(dealt)
-    expect answers("2g\n6g\nrestart\nshow\n").ends_with(dealt)
-    expect answers("2g\nrestart\nundo\n").ends_with("There's no swap to take back.\n")
+    dealt = without_greeting("show\n")
+    expect without_greeting("2g\n6g\nundo\nundo\nshow\n").ends_with(dealt)
+    expect without_greeting("2g\n6g\nrestart\nshow\n").ends_with(dealt)
+    expect without_greeting("2g\nrestart\nundo\n").ends_with("There's no swap to take back.\n")
   })
 }
 
 test "new deals the same ball as the options do, and keeps the level unless it's given"
     with scenarios {
   with_tool(() => {
-    dealt = answers("show\n", "--level medium --ball 42")
-    expect answers("2g\nnew medium 42\nshow\n").ends_with(dealt)
-    expect answers("new medium\nnew 42\nshow\n").ends_with(dealt)
+    dealt = without_greeting("show\n", arguments: "--level medium --ball 42")
+    expect without_greeting("2g\nnew medium 42\nshow\n").ends_with(dealt)
+    expect without_greeting("new medium\nnew 42\nshow\n").ends_with(dealt)
   })
 }
 
 test "without a number, new doesn't always deal the same ball" with scenarios {
   with_tool(() => {
-    output = answers("new\nnew\nnew\n")
+    output = without_greeting("new\nnew\nnew\n")
     titles = output.lines().filter(line => line.starts_with("Ball ")).map(line => copy line)
     expect titles.size == 3 and Set.of(titles).size > 1
   })
@@ -161,7 +186,7 @@ test "without a number, new doesn't always deal the same ball" with scenarios {
 // Asks for hints and types what they suggest, until there are none. Returns the swaps as input.
 fn hinted_swaps(arguments: Str) -> Text {
   var input = ""
-  while answers("{input}hint\n", arguments).cut_text("Try ").1 is some(advice) {
+  while without_greeting("{input}hint\n", arguments: arguments).cut_text("Try ").1 is some(advice) {
     input.add("{advice.cut('.').0}\n")
   }
 
@@ -171,10 +196,10 @@ fn hinted_swaps(arguments: Str) -> Text {
 test "typing what the hints suggest wins the game" with scenarios {
   with_tool(() => {
     input = hinted_swaps("--ball 1")
-    expect answers(input).count("Solved in 3 swaps, right on par!") == 1
-    expect answers("{input}faces\nhint\n")
+    expect without_greeting(input).count("Solved in 3 swaps, right on par!") == 1
+    expect without_greeting("{input}faces\nhint\n")
       .ends_with("Every face shows all five colors.\nThe ball is already solved.\n")
-    expect answers("{input}undo\n")
+    expect without_greeting("{input}undo\n")
         .cut_text("Took back a swap.\n").1
         ?.starts_with("Faces still wrong")
       == true
@@ -190,19 +215,10 @@ test "colors are only sent to a terminal, and not under NO_COLOR" with scenarios
   })
 }
 
-// What a run that ends well prints, without its diagrams.
-fn words(arguments: Str, input: Str = "") -> Text {
-  outcome = run_command(arguments, input: input)
-  expect outcome.exit_code == 0 and outcome.stderr == ""
-  outcome.stdout.split_text("\nfront ")
-    .map(part => copy (part.cut_text("\n\n").1 else part))
-    .join("")
-    .trim_suffix("\n")
-}
-
-test "the ticket's five sittings on one file" with scenarios {
+test "the game, the record and the hinted balls are kept through five sittings on one file"
+    with scenarios {
   with_tool(() => {
-    expect words("--save game.sav --ball 1", "record\n2g\n2b\n2g\nquit\n") == """
+    expect without_diagrams("--save game.sav --ball 1", "record\n2g\n2b\n2g\nquit\n") == """
       Make every face show all five colors. Type a unit and a color, or help.
       Faces still wrong: a, c, g, i and j.
       Ball 1, easy. Swaps: 0. Par: 3.
@@ -219,7 +235,8 @@ test "the ticket's five sittings on one file" with scenarios {
       Goodbye.
       """
 
-    expect words("--save game.sav", "undo\n2g\n12y\n24b\nhint\nrecord\nnext\nhint\n") == """
+    second = "undo\n2g\n12y\n24b\nhint\nrecord\nnext\nhint\n"
+    expect without_diagrams("--save game.sav", second) == """
       Welcome back.
       Faces still wrong: c, g, i and j.
       Ball 1, easy. Swaps: 3. Par: 3.
@@ -247,7 +264,7 @@ test "the ticket's five sittings on one file" with scenarios {
       Ball 2, easy. Swaps: 0. Par: 3.
       """
 
-    expect words("-s game.sav --level easy", "restart\n19y\n21y\n22p\nrecord\n") == """
+    expect without_diagrams("-s game.sav --level easy", "restart\n19y\n21y\n22p\nrecord\n") == """
       Welcome back.
       Faces still wrong: b, e, f, g, h and l.
       Ball 2, easy. Swaps: 0. Par: 3.
@@ -268,7 +285,8 @@ test "the ticket's five sittings on one file" with scenarios {
       Balls solved: 2. Without hints: 1.
       """
 
-    expect words("--save game.sav --ball 1", "2g\n24b\n12y\nrecord\nnew 2\n19y\n21y\n22p\n") == """
+    fourth = "2g\n24b\n12y\nrecord\nnew 2\n19y\n21y\n22p\n"
+    expect without_diagrams("--save game.sav --ball 1", fourth) == """
       Make every face show all five colors. Type a unit and a color, or help.
       Faces still wrong: a, c, g, i and j.
       Ball 1, easy. Swaps: 0. Par: 3.
@@ -298,7 +316,7 @@ test "the ticket's five sittings on one file" with scenarios {
       Ball 2, easy. Swaps: 3. Par: 3.
       """
 
-    expect words("--save game.sav", "record\nNEXT\nnext hard\nnext\nnext 3\n") == """
+    expect without_diagrams("--save game.sav", "record\nNEXT\nnext hard\nnext\nnext 3\n") == """
       Welcome back.
       Solved in 3 swaps, right on par, with hints! Type new for another ball.
       Ball 2, easy. Swaps: 3. Par: 3.
@@ -321,7 +339,7 @@ test "the ticket's five sittings on one file" with scenarios {
 
 test "skip names the ball that was left, and the record lists it" with scenarios {
   with_tool(() => {
-    expect words("--ball 1", "skip\n19y\n21y\n22p\nrecord\nnext\nquit\n") == """
+    expect without_diagrams("--ball 1", "skip\n19y\n21y\n22p\nrecord\nnext\nquit\n") == """
       Make every face show all five colors. Type a unit and a color, or help.
       Faces still wrong: a, c, g, i and j.
       Ball 1, easy. Swaps: 0. Par: 3.
@@ -351,7 +369,7 @@ test "skip names the ball that was left, and the record lists it" with scenarios
 test "skip gets past two hard balls, and next doesn't go back to them" with scenarios {
   with_tool(() => {
     input = "next\nnext\n7b\nSKIP\nskip\nnext\nnext easy\nnext hard\nskip hard\nrecord\n"
-    expect words("--level hard --ball 1", input) == """
+    expect without_diagrams("--level hard --ball 1", input) == """
       Make every face show all five colors. Type a unit and a color, or help.
       Faces still wrong: a, b, d, e, f, h, i, k and l.
       Ball 1, hard. Swaps: 0. Par: 8.
@@ -389,7 +407,7 @@ test "a skipped ball can be dealt and skipped again, and stays skipped until it'
     with scenarios {
   with_tool(() => {
     input = "hint\n2g\nskip\nnew 1\nrecord\nskip\nrecord\nnew 1\n2g\n24b\n12y\nrecord\n"
-    expect words("--ball 1", input) == """
+    expect without_diagrams("--ball 1", input) == """
       Make every face show all five colors. Type a unit and a color, or help.
       Faces still wrong: a, c, g, i and j.
       Ball 1, easy. Swaps: 0. Par: 3.
@@ -434,7 +452,7 @@ test "a skipped ball can be dealt and skipped again, and stays skipped until it'
 test "skipped balls take their usual places in the record" with scenarios {
   with_tool(() => {
     input = "skip\nnew 9\nskip\nnew easy 0\nskip\nnew 10\n14b\n29g\n2p\nnew hard 2\nskip\nrecord\n"
-    expect words("--level medium --ball 10", input) == """
+    expect without_diagrams("--level medium --ball 10", input) == """
       Make every face show all five colors. Type a unit and a color, or help.
       Faces still wrong: a, d, i, j and l.
       Ball 10, medium. Swaps: 0. Par: 5.
@@ -483,7 +501,7 @@ test "skipped balls take their usual places in the record" with scenarios {
 
 test "skipped balls are kept through four sittings on one file" with scenarios {
   with_tool(() => {
-    expect words("--save game.sav --ball 1", "skip\nskip\n") == """
+    expect without_diagrams("--save game.sav --ball 1", "skip\nskip\n") == """
       Make every face show all five colors. Type a unit and a color, or help.
       Faces still wrong: a, c, g, i and j.
       Ball 1, easy. Swaps: 0. Par: 3.
@@ -495,7 +513,7 @@ test "skipped balls are kept through four sittings on one file" with scenarios {
       Ball 3, easy. Swaps: 0. Par: 3.
       """
 
-    expect words("--save game.sav", "record\nnext\nundo\n") == """
+    expect without_diagrams("--save game.sav", "record\nnext\nundo\n") == """
       Welcome back.
       Faces still wrong: c, e and j.
       Ball 3, easy. Swaps: 0. Par: 3.
@@ -508,7 +526,7 @@ test "skipped balls are kept through four sittings on one file" with scenarios {
       There's no swap to take back.
       """
 
-    expect words("--save game.sav --ball 2", "record\n19y\n21y\n22p\n") == """
+    expect without_diagrams("--save game.sav --ball 2", "record\n19y\n21y\n22p\n") == """
       Make every face show all five colors. Type a unit and a color, or help.
       Faces still wrong: b, e, f, g, h and l.
       Ball 2, easy. Swaps: 0. Par: 3.
@@ -526,7 +544,7 @@ test "skipped balls are kept through four sittings on one file" with scenarios {
       Ball 2, easy. Swaps: 3. Par: 3.
       """
 
-    expect words("--save game.sav", "record\nnext\n") == """
+    expect without_diagrams("--save game.sav", "record\nnext\n") == """
       Welcome back.
       Solved in 3 swaps, right on par! Type new for another ball.
       Ball 2, easy. Swaps: 3. Par: 3.
@@ -542,25 +560,25 @@ test "skipped balls are kept through four sittings on one file" with scenarios {
 
 test "options that agree with the saved game resume it" with scenarios {
   with_tool(() => {
-    _ = words("-s game.sav -l medium -b 42")
+    _ = without_diagrams("-s game.sav -l medium -b 42")
     options = each("", "-l medium", "-b 42", "-l medium -b 42")
-    expect words("-s game.sav {options}").starts_with("Welcome back.\n")
+    expect without_diagrams("-s game.sav {options}").starts_with("Welcome back.\n")
   })
 }
 
 test "options that differ start the ball that new would deal, and that's saved at once"
     with scenarios {
   with_tool(() => {
-    _ = words("-s game.sav -b 1", "2g\n12y\n24b\nnew medium 42\n")
+    _ = without_diagrams("-s game.sav -b 1", "2g\n12y\n24b\nnew medium 42\n")
     (options, title) = each(
       ("-b 7", "Ball 7, medium."),
       ("-l medium -b 7", "Ball 7, medium."),
       ("-l easy -b 42", "Ball 42, easy."),
       ("-l easy", ", easy."),
     )
-    fresh = words("-s game.sav {options}")
+    fresh = without_diagrams("-s game.sav {options}")
     expect fresh.starts_with("Make every face") and fresh.contains("{title} Swaps: 0.")
-    expect words("-s game.sav", "record\n") == """
+    expect without_diagrams("-s game.sav", "record\n") == """
       Welcome back.
       {fresh.cut('\n').1 else ""}
       easy 1: 3 swaps, right on par
@@ -571,21 +589,16 @@ test "options that differ start the ball that new would deal, and that's saved a
 
 test "another level alone deals a random ball, and not the saved number" with scenarios {
   with_tool(() => {
-    _ = words("-s game.sav -l medium -b 0")
-    expect not words("-s game.sav -l easy").contains("Ball 0,")
+    _ = without_diagrams("-s game.sav -l medium -b 0")
+    expect not without_diagrams("-s game.sav -l easy").contains("Ball 0,")
   })
 }
 
 test "without --save, nothing is carried to the next run" with scenarios {
   with_tool(() => {
-    _ = words("-b 1", "2g\n12y\n24b\n")
-    expect answers("record\n") == "Balls solved: 0. Without hints: 0.\n"
+    _ = without_diagrams("-b 1", "2g\n12y\n24b\n")
+    expect without_greeting("record\n") == "Balls solved: 0. Without hints: 0.\n"
   })
-}
-
-fn expect_refusal(arguments: Str, message: Str) {
-  expect run_command(arguments, input: "2g\n")
-    == CommandResult { exit_code: 1, stderr: "folds: {message}\n" }
 }
 
 fn in_progress(ball: Str) -> Text {
@@ -595,10 +608,10 @@ fn in_progress(ball: Str) -> Text {
 test "a game in progress outlasts the same command, another level and a mistyped ball"
     with scenarios {
   with_tool(() => {
-    _ = words("--ball 1 --save game.sav", "skip\n18g\n")
+    _ = without_diagrams("--ball 1 --save game.sav", "skip\n18g\n")
     expect_refusal("--ball 1 --save game.sav", in_progress("easy 2"))
     expect_refusal("--level hard --save game.sav", in_progress("easy 2"))
-    expect words("--level easy --ball 2 --save game.sav", "record\nundo\nquit\n") == """
+    expect without_diagrams("--level easy --ball 2 --save game.sav", "record\nundo\nquit\n") == """
       Welcome back.
       Faces still wrong: b, g, h and l.
       Ball 2, easy. Swaps: 1. Par: 3.
@@ -611,11 +624,13 @@ test "a game in progress outlasts the same command, another level and a mistyped
       """
 
     // A count of 0 and a solved ball can be left, but a ball that's swapped after its win can't.
-    expect words("--ball 1 --save game.sav", "2g\n12y\n24b\n") == words("-b 1", "2g\n12y\n24b\n")
+    expect without_diagrams("--ball 1 --save game.sav", "2g\n12y\n24b\n")
+      == without_diagrams("-b 1", "2g\n12y\n24b\n")
     past_win = "19y\n21y\n22p\n22g\n"
-    expect words("--ball 2 --save game.sav", past_win) == words("-b 2", past_win)
+    expect without_diagrams("--ball 2 --save game.sav", past_win)
+      == without_diagrams("-b 2", past_win)
     expect_refusal("--ball 22 --save game.sav", in_progress("easy 2"))
-    expect words("--save game.sav", "undo\nrecord\nquit\n") == """
+    expect without_diagrams("--save game.sav", "undo\nrecord\nquit\n") == """
       Welcome back.
       Faces still wrong: g and h.
       Ball 2, easy. Swaps: 4. Par: 3.
@@ -633,7 +648,7 @@ test "a game in progress outlasts the same command, another level and a mistyped
 test "options that differ from a game in progress are refused, and leave its file alone"
     with scenarios {
   with_tool(() => {
-    _ = words("-s game.sav -b 1", "2g\n")
+    _ = without_diagrams("-s game.sav -b 1", "2g\n")
     before = read_file_bytes("game.sav")
     for options in ["-b 0", "-l easy -b 11", "-l medium", "-l medium -b 1"] {
       expect_refusal("-s game.sav {options}", in_progress("easy 1"))
@@ -641,18 +656,19 @@ test "options that differ from a game in progress are refused, and leave its fil
     }
 
     for options in ["", "-b 1", "-l easy", "-l easy -b 1"] {
-      expect words("-s game.sav {options}").starts_with("Welcome back.\n")
+      expect without_diagrams("-s game.sav {options}").starts_with("Welcome back.\n")
     }
 
-    expect words("-s game.sav", each("new 2\n", "next\n", "skip\n")).contains("Ball 2, easy.")
+    expect without_diagrams("-s game.sav", each("new 2\n", "next\n", "skip\n"))
+      .contains("Ball 2, easy.")
   })
 }
 
 test "a file that isn't a whole save is refused and left alone, whatever the options"
     with scenarios {
   with_tool(() => {
-    _ = words("-s game.sav -b 1")
-    whole = read_file_bytes("game.sav") else panic("it's made before the greeting")
+    _ = without_diagrams("-s game.sav -b 1")
+    whole = contents_of("game.sav")
     contents: [u8] = each("paper\nglue\n".bytes, whole[..0], whole[..whole.size - 1])
     write_file("shopping.txt", contents)
     expect_refusal(
@@ -674,22 +690,22 @@ test "a file that can't be made stops the game before its greeting" with scenari
 
 test "both kinds of help cover hints, the record, next and saving" with scenarios {
   with_tool(() => {
-    help = if each(true, false) { answers("help\n") } else { words("--help") }
+    help = if each(true, false) { without_greeting("help\n") } else { without_diagrams("--help") }
     for topic in ["hints", "record", "next", "--save FILE"] { expect help.contains(topic) }
   })
 }
 
 test "--help says when a game is refused, makes its file again or stops" with scenarios {
   with_tool(() => {
-    help = words("--help")
+    help = without_diagrams("--help")
     for rule in ["in progress", "made again", "leaves it alone"] { expect help.contains(rule) }
   })
 }
 
 // What these sittings on one new file print after their greetings.
 fn answers_in_sittings(arguments: Str, inputs: [Str]) -> Text {
-  _ = words("-s game.sav {arguments}")
-  inputs.map(input => answers(input, "-s game.sav")).join("")
+  _ = without_diagrams("-s game.sav {arguments}")
+  inputs.map(input => without_greeting(input, arguments: "-s game.sav")).join("")
 }
 
 test "leaving at any point changes no answer, even of a hint that recalls an earlier one"
@@ -697,16 +713,9 @@ test "leaving at any point changes no answer, even of a hint that recalls an ear
   set_time_limit(120s)  // Each run deals a hard ball.
   with_tool(() => {
     lines = ["28y\n21y\n", "hint\n", "undo\nundo\n", "hint\n28y\n21y\nhint\n", "restart\nu\nhint\n"]
-    expect answers_in_sittings("-l hard -b 278", lines) == answers(lines.join(""), "-l hard -b 278")
+    expect answers_in_sittings("-l hard -b 278", lines)
+      == without_greeting(lines.join(""), arguments: "-l hard -b 278")
   })
-}
-
-// Starts a game, and waits for its answer to the input.
-fn playing(arguments: Str, input: Str, answer: Str) -> HostProcess {
-  game = start_command(arguments)
-  game.type_text(input)
-  expect becomes_true(5s, () => game.stdout().contains(answer))
-  game
 }
 
 // Written before there was `skip`. It has two wins, and is on easy ball 1 after a hint and a swap.
@@ -727,7 +736,7 @@ test "a save from before skip resumes with its record, and isn't written until s
   with_tool(() => {
     contents = codec.from_hex(save_before_skip.replace("\n", "")) else panic("it's hex")
     write_file("game.sav", contents)
-    expect words("-s game.sav", "record\n") == """
+    expect without_diagrams("-s game.sav", "record\n") == """
       Welcome back.
       Faces still wrong: c, g, i and j.
       Ball 1, easy. Swaps: 1. Par: 3.
@@ -737,8 +746,8 @@ test "a save from before skip resumes with its record, and isn't written until s
       """
     expect read_file_bytes("game.sav") == contents
 
-    _ = words("-s game.sav", "12y\n24b\nnext\nskip\n")
-    expect answers("record\n", "-s game.sav") == """
+    _ = without_diagrams("-s game.sav", "12y\n24b\nnext\nskip\n")
+    expect without_greeting("record\n", arguments: "-s game.sav") == """
       easy 1: 3 swaps, right on par, with hints
       easy 2: 3 swaps, right on par, with hints
       easy 3: skipped
@@ -755,11 +764,11 @@ test "a running game keeps others from its file, and a killed one doesn't" with 
     before = read_file_bytes("game.sav")
     expect_refusal("-s game.sav {each("", "-b 2")}", `"game.sav": another game is using it`)
     expect read_file_bytes("game.sav") == before
-    expect words("-s other.sav -b 1").contains("Swaps: 0.")
+    expect without_diagrams("-s other.sav -b 1").contains("Swaps: 0.")
 
     first.signal(:kill)
     expect first.wait_for_exit(5s) is not none
-    expect words("-s game.sav").ends_with("Ball 1, easy. Swaps: 1. Par: 3.")
+    expect without_diagrams("-s game.sav").ends_with("Ball 1, easy. Swaps: 1. Par: 3.")
   })
 }
 
@@ -773,7 +782,7 @@ test "a change that can't be saved isn't answered, and the last good save stays"
     expect game.stdout() == seen and game.stderr().contains(`"game.sav": can't save it`)
 
     set_disk_fault(:ok)
-    expect words("-s game.sav", "24b\n").contains("Solved in 3 swaps, right on par!")
+    expect without_diagrams("-s game.sav", "24b\n").contains("Solved in 3 swaps, right on par!")
   })
 }
 
@@ -788,11 +797,11 @@ test "whatever stops the game, its file opens again with every change that was a
     // The greeting and each answer draw one board. The change after those may have been saved too.
     boards = stopped.stdout.count("Ball 1, easy.")
     probe = "show\nrecord\nrestart\n2g\n12y\n24b\n"
-    resumed = words("-s game.sav -b 1", probe)
+    resumed = without_diagrams("-s game.sav -b 1", probe)
     expect boards == 0 or resumed.starts_with("Welcome back.")
     expect [max(boards - 1, 0), min(boards, lines.size)].any(done => {
-      before = words("-b 1", lines[..done].join(""))
-      unbroken = words("-b 1", lines[..done].join("") + probe)
+      before = without_diagrams("-b 1", lines[..done].join(""))
+      unbroken = without_diagrams("-b 1", lines[..done].join("") + probe)
       resumed.ends_with(unbroken[before.size..])
     })
   })
@@ -801,14 +810,14 @@ test "whatever stops the game, its file opens again with every change that was a
 test "games that race for one file lose no win" with scenarios {
   set_time_limit(120s)
   with_tool(() => {
-    if each(false, true) { _ = words("-s game.sav -b 3") }
+    if each(false, true) { _ = without_diagrams("-s game.sav -b 3") }
     inputs = ["2g\n12y\n24b\n", "19y\n21y\n22p\n"]
     outcomes = simulate(only: [], () => tasks.map_index(2, at => {
       run_command("-s game.sav -b {at + 1}", input: inputs[at])
     }))
 
     // A game either plays to its end or is refused before its greeting.
-    record = words("-s game.sav", "record\n")
+    record = without_diagrams("-s game.sav", "record\n")
     expect outcomes.any(outcome => outcome.exit_code == 0)
     for at, outcome in outcomes {
       expect outcome.exit_code == 0 or (outcome.exit_code == 1 and outcome.stdout == "")
@@ -819,11 +828,9 @@ test "games that race for one file lose no win" with scenarios {
 
 const changed_message = "folds: \"game.sav\": something else has changed it\n"
 
-fn contents_of(path: Str) -> List<u8> { read_file_bytes(path) else panic("the file is missing") }
-
 // A save with a win on easy 1.
 fn other_save() -> List<u8> {
-  _ = words("-s other.sav -b 1", "2g\n12y\n24b\n")
+  _ = without_diagrams("-s other.sav -b 1", "2g\n12y\n24b\n")
   contents_of("other.sav")
 }
 
@@ -861,7 +868,7 @@ test "an identical copy doesn't end the game" with scenarios {
     put(:mv, contents_of("game.sav"))
     game.type_text("24b\nquit\n")
     expect game.wait_for_exit(5s) == 0
-    expect words("-s game.sav", "record\n").contains("easy 1: 3 swaps")
+    expect without_diagrams("-s game.sav", "record\n").contains("easy 1: 3 swaps")
   })
 }
 
@@ -872,7 +879,7 @@ test "quit makes the save again if its file has been removed or emptied" with sc
     if each(true, false) { put(:cp, none) } else { write_file("game.sav", "") }
     game.type_text("quit\n")
     expect game.wait_for_exit(5s) == 0 and game.stdout().ends_with("Goodbye.\n")
-    expect words("-s game.sav", "record\n").contains("easy 1: 3 swaps")
+    expect without_diagrams("-s game.sav", "record\n").contains("easy 1: 3 swaps")
   })
 }
 
@@ -884,7 +891,7 @@ test "a save from before skip that's cut short during the game is made again" wi
     write_file("game.sav", contents[..contents.size - 1])
     game.close_input()
     expect game.wait_for_exit(5s) == 0
-    expect words("-s game.sav", "record\n").contains("hard 102: 7 swaps")
+    expect without_diagrams("-s game.sav", "record\n").contains("hard 102: 7 swaps")
   })
 }
 
@@ -906,12 +913,12 @@ table Tampering | is_harmless: Bool {
 // A game on easy 2 after one swap, with easy 1 skipped, and what the tampering would leave.
 fn game_to_tamper_with(tampering: Tampering) -> (HostProcess, List<u8>?) {
   other = other_save()
-  _ = words("-s game.sav -b 1", "skip\n")
+  _ = without_diagrams("-s game.sav -b 1", "skip\n")
   earlier = contents_of("game.sav")
 
   // The game has either written its last save, or only read it.
   (first_sitting, second_sitting) = each(("", "19y\n"), ("19y\n", ""))
-  _ = words("-s game.sav", first_sitting)
+  _ = without_diagrams("-s game.sav", first_sitting)
   game = playing("-s game.sav", second_sitting, "Swaps: 1.")
   own = contents_of("game.sav")
   last = own.size - 1
@@ -945,7 +952,8 @@ test "at a change and on leaving, what the file holds decides, however it got th
     game.close_input()
     if tampering.is_harmless {
       expect game.wait_for_exit(5s) == 0
-      expect words("-s game.sav", "record\n").contains("Swaps: {swaps}. Par: 3.\neasy 1: skipped")
+      expect without_diagrams("-s game.sav", "record\n")
+        .contains("Swaps: {swaps}. Par: 3.\neasy 1: skipped")
     } else {
       expect game.wait_for_exit(5s) == 1
       expect game.stdout() == seen and game.stderr() == changed_message
@@ -1024,7 +1032,7 @@ test "the game carries on, at whatever point of a save its file is copied, cut o
     }) else return
 
     expect game.wait_for_exit(5s) == 0 and game.stderr() == ""
-    expect words("-s game.sav").ends_with("Ball 1, easy. Swaps: 1. Par: 3.")
+    expect without_diagrams("-s game.sav").ends_with("Ball 1, easy. Swaps: 1. Par: 3.")
     expect file_names() == ["game.sav"]
   })
 }

@@ -125,7 +125,7 @@ test "a ball that's only been played or hinted isn't in the record" {
   expect last_answer("hint,2g,12y,p 24b,record") == "Balls solved: 0. Without hints: 0."
 }
 
-test "the ticket's long sitting keeps the best win for each of its four balls" {
+test "a long sitting keeps the best win for each of its four balls" {
   hard = "new hard 102,7b,4y,19b,10g,16y,4p,23g"
   twice = "new 1,2g,2b,2g,24b,12y,restart,hint,2g,24b,12y"
   expect last_answer("{hard},new easy 10,14b,29g,2p,{twice},new 2,19y,21y,22p,record") == """
