@@ -3,8 +3,8 @@ import codec
 import sim
 import tasks
 import server/scenarios {
-  CommandResult, HostProcess, becomes_true, main_host, power_loss, read_file_bytes, run_command,
-  set_disk_fault, start_command, write_file,
+  CommandResult, HostProcess, becomes_true, main_host, power_loss, read_file_bytes, remove_file,
+  run_command, set_disk_fault, start_command, write_file,
 }
 
 fn with_tool(scene: fn()) { scenarios.run(main, autostart: false, scene) }
@@ -719,7 +719,7 @@ test "leaving at any point changes no answer, even of a hint that recalls an ear
 }
 
 // Written before there was `skip`. It has two wins, and is on easy ball 1 after a hint and a swap.
-const save_before_skip = """
+const save_before_skip_hex = """
   54686972747920466f6c64732c204669766520436f6c6f72733a20612073617665642067616d650a82fc014e95824127
   0ad26282766b447c02c0487f82766b447c01c0487f6482766b447c1866c01fbf8211d9ecfb000782766b447c02c0487f
   8211d9ecfb010384d85dbf62767c5f8582766b447c01c0487f8353534571ecfb581e0100000000000000000000000000
@@ -731,10 +731,14 @@ const save_before_skip = """
   3677c0f661c028c0c0a1edc09198a302265fb2f2c036770bc0919817c0367701a102265fb2f2c03677012d65173e
   """
 
+fn save_before_skip() -> List<u8> {
+  codec.from_hex(save_before_skip_hex.replace("\n", "")) else panic("it's hex")
+}
+
 test "a save from before skip resumes with its record, and isn't written until something changes"
     with scenarios {
   with_tool(() => {
-    contents = codec.from_hex(save_before_skip.replace("\n", "")) else panic("it's hex")
+    contents = save_before_skip()
     write_file("game.sav", contents)
     expect without_diagrams("-s game.sav", "record\n") == """
       Welcome back.
@@ -826,7 +830,12 @@ test "games that race for one file lose no win" with scenarios {
   })
 }
 
-const changed_message = "folds: \"game.sav\": something else has changed it\n"
+// Expects the game to stop because its file was changed, and to leave `contents` there.
+fn expect_stop(game: HostProcess, contents: List<u8>?, time_limit: Duration = 5s) {
+  expect game.wait_for_exit(time_limit) == 1
+  expect game.stderr() == "folds: \"game.sav\": something else has changed it\n"
+  expect read_file_bytes("game.sav") == contents
+}
 
 // A save with a win on easy 1.
 fn other_save() -> List<u8> {
@@ -837,9 +846,7 @@ fn other_save() -> List<u8> {
 // How another program fills game.sav: in place, or with another file that takes its name.
 type Way = cp | mv
 
-// With none, it removes the file.
-fn put(way: Way, wanted: List<u8>?) {
-  contents = wanted else return scenarios.remove_file("game.sav")
+fn put(way: Way, contents: [u8]) {
   match way {
     :cp => write_file("game.sav", contents)
     :mv => {
@@ -849,43 +856,9 @@ fn put(way: Way, wanted: List<u8>?) {
   }
 }
 
-test "a save that's put over a running game's file stops the game, and stays" with scenarios {
-  with_tool(() => {
-    other = other_save()
-    game = playing("--ball 5 --save game.sav", "", "Swaps: 0.")
-    seen = game.stdout()
-    put(each(Way.all), other)
-    game.type_text("skip\n")
-    expect game.wait_for_exit(5s) == 1
-    expect game.stdout() == seen and game.stderr() == changed_message
-    expect contents_of("game.sav") == other
-  })
-}
-
-test "an identical copy doesn't end the game" with scenarios {
-  with_tool(() => {
-    game = playing("-s game.sav -b 1", "2g\n12y\n", "Swaps: 2.")
-    put(:mv, contents_of("game.sav"))
-    game.type_text("24b\nquit\n")
-    expect game.wait_for_exit(5s) == 0
-    expect without_diagrams("-s game.sav", "record\n").contains("easy 1: 3 swaps")
-  })
-}
-
-test "quit makes the save again if its file has been removed or emptied" with scenarios {
-  with_tool(() => {
-    write_file("game.sav", other_save())
-    game = playing("-s game.sav", "", "Swaps: 3.")
-    if each(true, false) { put(:cp, none) } else { write_file("game.sav", "") }
-    game.type_text("quit\n")
-    expect game.wait_for_exit(5s) == 0 and game.stdout().ends_with("Goodbye.\n")
-    expect without_diagrams("-s game.sav", "record\n").contains("easy 1: 3 swaps")
-  })
-}
-
 test "a save from before skip that's cut short during the game is made again" with scenarios {
   with_tool(() => {
-    contents = codec.from_hex(save_before_skip.replace("\n", "")) else panic("it's hex")
+    contents = save_before_skip()
     write_file("game.sav", contents)
     game = playing("-s game.sav", "", "Swaps: 1.")
     write_file("game.sav", contents[..contents.size - 1])
@@ -910,54 +883,61 @@ table Tampering | is_harmless: Bool {
   not_a_save    | false
 }
 
-// A game on easy 2 after one swap, with easy 1 skipped, and what the tampering would leave.
-fn game_to_tamper_with(tampering: Tampering) -> (HostProcess, List<u8>?) {
-  other = other_save()
-  _ = without_diagrams("-s game.sav -b 1", "skip\n")
-  earlier = contents_of("game.sav")
-
-  // The game has either written its last save, or only read it.
-  (first_sitting, second_sitting) = each(("", "19y\n"), ("19y\n", ""))
-  _ = without_diagrams("-s game.sav", first_sitting)
-  game = playing("-s game.sav", second_sitting, "Swaps: 1.")
+// Does that to the game's own save in game.sav, given an earlier save of that game and another's.
+fn Tampering.apply(self, way: Way, earlier: [u8], other: [u8]) {
   own = contents_of("game.sav")
   last = own.size - 1
-  contents: List<u8>? = match tampering {
-    :same_save => own
-    :no_file => none
-    :empty => copy own[..0]
-    :first_byte => copy own[..1]
-    :all_but_last => copy own[..last]
-    :other_save => other
-    :other_cut => copy other[..own.size / 2]
-    :earlier_save => earlier
-    :one_bit_off => own[..last] + [own[last] ^ 1]
-    :one_byte_more => concat([own, "\n"])
-    :not_a_save => copy "glue\n".bytes
+  match self {
+    :same_save => put(way, own)
+    :no_file => remove_file("game.sav")
+    :empty => put(way, [])
+    :first_byte => put(way, own[..1])
+    :all_but_last => put(way, own[..last])
+    :other_save => put(way, other)
+    :other_cut => put(way, other[..own.size / 2])
+    :earlier_save => put(way, earlier)
+    :one_bit_off => put(way, own[..last] + [own[last] ^ 1])
+    :one_byte_more => put(way, concat([own, "\n"]))
+    :not_a_save => put(way, "glue\n")
   }
+}
 
-  (game, contents)
+// What the player types after the tampering. If the game carries on, it prints `last_words` last,
+// and a resumed game's greeting and record have `resumed` in them.
+table Ending | input: Str         | last_words: Str     | resumed: Str {
+  swap       | "21y\n"            | "Swaps: 2. Par: 3." | "Swaps: 2. Par: 3.\neasy 1: skipped"
+  win        | "21y\n22p\nquit\n" | "Goodbye."          | "easy 1: skipped\neasy 2: 3 swaps"
+  skip       | "skip\n"           | "Swaps: 0. Par: 3." | "easy 1: skipped\neasy 2: skipped"
+  quit       | "quit\n"           | "Goodbye."          | "Swaps: 1. Par: 3.\neasy 1: skipped"
+  nothing    | ""                 | "Swaps: 1. Par: 3." | "Swaps: 1. Par: 3.\neasy 1: skipped"
 }
 
 test "at a change and on leaving, what the file holds decides, however it got there"
     with scenarios {
   set_time_limit(120s)
   with_tool(() => {
-    tampering = each(Tampering.all)
-    (game, contents) = game_to_tamper_with(tampering)
+    // This wins easy 10, skips easy 1 and is then on easy 2.
+    _ = without_diagrams("-s game.sav -b 10", "14b\n29g\n2p\nnew 1\nskip\n")
+    (earlier, other) = (contents_of("game.sav"), other_save())
+
+    // After one swap there, the game has either written its last save, or only read it.
+    (first_sitting, second_sitting) = each(("", "19y\n"), ("19y\n", ""))
+    _ = without_diagrams("-s game.sav", first_sitting)
+    game = playing("-s game.sav", second_sitting, "Swaps: 1.")
     seen = game.stdout()
-    put(each(Way.all), contents)
-    (input, swaps) = each(("21y\n", 2), ("quit\n", 1), ("", 1))
-    game.type_text(input)
-    game.close_input()
+
+    (tampering, ending) = (each(Tampering.all), each(Ending.all))
+    tampering.apply(each(Way.all), earlier, other)
+    tampered = read_file_bytes("game.sav")
+    game.type_text(ending.input)
+    if ending == :nothing or tampering.is_harmless { game.close_input() }
     if tampering.is_harmless {
-      expect game.wait_for_exit(5s) == 0
-      expect without_diagrams("-s game.sav", "record\n")
-        .contains("Swaps: {swaps}. Par: 3.\neasy 1: skipped")
+      expect game.wait_for_exit(5s) == 0 and game.stdout().ends_with("{ending.last_words}\n")
+      resumed = without_diagrams("-s game.sav", "record\n")
+      expect resumed.contains(ending.resumed) and resumed.contains("easy 10: 3 swaps")
     } else {
-      expect game.wait_for_exit(5s) == 1
-      expect game.stdout() == seen and game.stderr() == changed_message
-      expect read_file_bytes("game.sav") == contents
+      expect_stop(game, tampered)
+      expect game.stdout() == seen
     }
   })
 }
@@ -974,9 +954,8 @@ test "a save that's moved into place while a slow disk syncs stops the game, and
     game.type_text("2g\n")
     scenarios.wait(200ms)
     put(:mv, other)
-    expect game.wait_for_exit(20s) == 1
-    expect game.stdout() == seen and game.stderr() == changed_message
-    expect contents_of("game.sav") == other
+    expect_stop(game, other, time_limit: 20s)
+    expect game.stdout() == seen
   })
 }
 
@@ -991,7 +970,7 @@ const operation_limit = 50  // more file operations than one save makes
 // Then it quits. Returns none once there are no more operations.
 fn tampered_during_save(tamper: concurrent fn()) -> HostProcess? {
   game = playing("-s game.sav -b 1", "", "Swaps: 0.")
-  if each(false, true) { put(:cp, none) }
+  if each(false, true) { remove_file("game.sav") }
   operation = each(1..=operation_limit)
   (_, tampered) = sim.pause_at_file_operation(
     operation,
@@ -1014,21 +993,26 @@ test "another save is never overwritten, at whatever point of a save it arrives"
   with_tool(() => {
     (way, other) = (each(Way.all), other_save())
     game = tampered_during_save(() => put(way, other)) else return
-    expect game.wait_for_exit(5s) == 1 and game.stderr() == changed_message
-    expect contents_of("game.sav") == other
+    expect_stop(game, other)
     expect file_names() == ["game.sav", "other.sav"]
   })
 }
+
+type Mishap = removed | emptied | cut | copied
 
 test "the game carries on, at whatever point of a save its file is copied, cut or removed"
     with scenarios {
   set_time_limit(120s)
   with_tool(() => {
-    way = each(Way.all)
-    kept: Size? = each(none, 0, 50, 1_000_000)
+    (way, mishap) = (each(Way.all), each(Mishap.all))
     game = tampered_during_save(() => {
       own = read_file_bytes("game.sav") else []
-      put(way, kept.map(size => copy own.first_items(size)))
+      match mishap {
+        :removed => remove_file("game.sav")
+        :emptied => put(way, [])
+        :cut => put(way, own.first_items(50))
+        :copied => put(way, own)
+      }
     }) else return
 
     expect game.wait_for_exit(5s) == 0 and game.stderr() == ""
