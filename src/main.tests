@@ -1,16 +1,13 @@
 // These tests run the real main on a simulated machine.
 import codec
-import sim
-import tasks
 import server/scenarios {
-  CommandResult, HostProcess, becomes_true, main_host, power_loss, read_file_bytes, remove_file,
-  run_command, set_disk_fault, start_command, write_file,
+  CommandResult, HostProcess, becomes_true, read_file_bytes, run_command, start_command, write_file,
 }
 
-fn with_tool(scene: fn()) { scenarios.run(main, autostart: false, scene) }
+pub fn with_tool(scene: fn()) { scenarios.run(main, autostart: false, scene) }
 
 // What a run that ends well prints after its greeting, diagrams and all.
-fn without_greeting(input: Str, arguments: Str = "--ball 1") -> Text {
+pub fn without_greeting(input: Str, arguments: Str = "--ball 1") -> Text {
   greeting = run_command(arguments).stdout
   outcome = run_command(arguments, input: input)
   expect outcome.exit_code == 0 and outcome.stderr == ""
@@ -18,7 +15,7 @@ fn without_greeting(input: Str, arguments: Str = "--ball 1") -> Text {
 }
 
 // What a run that ends well prints from its greeting on, without the diagrams.
-fn without_diagrams(arguments: Str, input: Str = "") -> Text {
+pub fn without_diagrams(arguments: Str, input: Str = "") -> Text {
   outcome = run_command(arguments, input: input)
   expect outcome.exit_code == 0 and outcome.stderr == ""
   outcome.stdout.split_text("\nfront ")
@@ -27,20 +24,22 @@ fn without_diagrams(arguments: Str, input: Str = "") -> Text {
     .trim_suffix("\n")
 }
 
-fn expect_refusal(arguments: Str, message: Str) {
+pub fn expect_refusal(arguments: Str, message: Str) {
   expect run_command(arguments, input: "2g\n")
     == CommandResult { exit_code: 1, stderr: "folds: {message}\n" }
 }
 
 // Starts a game, and waits for its answer to the input.
-fn playing(arguments: Str, input: Str, answer: Str) -> HostProcess {
+pub fn playing(arguments: Str, input: Str, answer: Str) -> HostProcess {
   game = start_command(arguments)
   game.type_text(input)
   expect becomes_true(5s, () => game.stdout().contains(answer))
   game
 }
 
-fn contents_of(path: Str) -> List<u8> { read_file_bytes(path) else panic("the file is missing") }
+pub fn contents_of(path: Str) -> List<u8> {
+  read_file_bytes(path) else panic("the file is missing")
+}
 
 test "the greeting shows the ball and its wrong faces" with scenarios {
   with_tool(() => {
@@ -762,100 +761,6 @@ test "a save from before skip resumes with its record, and isn't written until s
   })
 }
 
-test "a running game keeps others from its file, and a killed one doesn't" with scenarios {
-  with_tool(() => {
-    first = playing("-s game.sav -b 1", "2g\n", "Swaps: 1.")
-    before = read_file_bytes("game.sav")
-    expect_refusal("-s game.sav {each("", "-b 2")}", `"game.sav": another game is using it`)
-    expect read_file_bytes("game.sav") == before
-    expect without_diagrams("-s other.sav -b 1").contains("Swaps: 0.")
-
-    first.signal(:kill)
-    expect first.wait_for_exit(5s) is not none
-    expect without_diagrams("-s game.sav").ends_with("Ball 1, easy. Swaps: 1. Par: 3.")
-  })
-}
-
-test "a change that can't be saved isn't answered, and the last good save stays" with scenarios {
-  with_tool(() => {
-    game = playing("-s game.sav -b 1", "2g\n12y\n", "Swaps: 2.")
-    seen = game.stdout()
-    set_disk_fault(:full)
-    game.type_text(each("24b\n", "hint\n", "undo\n", "restart\n", "new 2\n", "next\n", "skip\n"))
-    expect game.wait_for_exit(5s) == 1
-    expect game.stdout() == seen and game.stderr().contains(`"game.sav": can't save it`)
-
-    set_disk_fault(:ok)
-    expect without_diagrams("-s game.sav", "24b\n").contains("Solved in 3 swaps, right on par!")
-  })
-}
-
-test "whatever stops the game, its file opens again with every change that was answered"
-    with scenarios {
-  set_time_limit(120s)
-  with_tool(() => {
-    lines = ["2g\n", "12y\n", "hint\n", "24b\n"]
-    stopped = simulate(() => run_command("-s game.sav -b 1", input: lines.join("")))
-    if each(false, true) { power_loss() }
-
-    // The greeting and each answer draw one board. The change after those may have been saved too.
-    boards = stopped.stdout.count("Ball 1, easy.")
-    probe = "show\nrecord\nrestart\n2g\n12y\n24b\n"
-    resumed = without_diagrams("-s game.sav -b 1", probe)
-    expect boards == 0 or resumed.starts_with("Welcome back.")
-    expect [max(boards - 1, 0), min(boards, lines.size)].any(done => {
-      before = without_diagrams("-b 1", lines[..done].join(""))
-      unbroken = without_diagrams("-b 1", lines[..done].join("") + probe)
-      resumed.ends_with(unbroken[before.size..])
-    })
-  })
-}
-
-test "games that race for one file lose no win" with scenarios {
-  set_time_limit(120s)
-  with_tool(() => {
-    if each(false, true) { _ = without_diagrams("-s game.sav -b 3") }
-    inputs = ["2g\n12y\n24b\n", "19y\n21y\n22p\n"]
-    outcomes = simulate(only: [], () => tasks.map_index(2, at => {
-      run_command("-s game.sav -b {at + 1}", input: inputs[at])
-    }))
-
-    // A game either plays to its end or is refused before its greeting.
-    record = without_diagrams("-s game.sav", "record\n")
-    expect outcomes.any(outcome => outcome.exit_code == 0)
-    for at, outcome in outcomes {
-      expect outcome.exit_code == 0 or (outcome.exit_code == 1 and outcome.stdout == "")
-      expect record.contains("easy {at + 1}: 3 swaps") == (outcome.exit_code == 0)
-    }
-  })
-}
-
-// Expects the game to stop because its file was changed, and to leave `contents` there.
-fn expect_stop(game: HostProcess, contents: List<u8>?, time_limit: Duration = 5s) {
-  expect game.wait_for_exit(time_limit) == 1
-  expect game.stderr() == "folds: \"game.sav\": something else has changed it\n"
-  expect read_file_bytes("game.sav") == contents
-}
-
-// A save with a win on easy 1.
-fn other_save() -> List<u8> {
-  _ = without_diagrams("-s other.sav -b 1", "2g\n12y\n24b\n")
-  contents_of("other.sav")
-}
-
-// How another program fills game.sav: in place, or with another file that takes its name.
-type Way = cp | mv
-
-fn put(way: Way, contents: [u8]) {
-  match way {
-    :cp => write_file("game.sav", contents)
-    :mv => {
-      write_file("x", contents)
-      main_host().run_function(() => io.rename("x", "game.sav", durable: false))
-    }
-  }
-}
-
 test "a save from before skip that's cut short during the game is made again" with scenarios {
   with_tool(() => {
     contents = save_before_skip()
@@ -865,158 +770,5 @@ test "a save from before skip that's cut short during the game is made again" wi
     game.close_input()
     expect game.wait_for_exit(5s) == 0
     expect without_diagrams("-s game.sav", "record\n").contains("hard 102: 7 swaps")
-  })
-}
-
-// What something else may leave in game.sav, and whether the game should then carry on.
-table Tampering | is_harmless: Bool {
-  same_save     | true
-  no_file       | true
-  empty         | true
-  first_byte    | true
-  all_but_last  | true
-  other_save    | false
-  other_cut     | false
-  earlier_save  | false
-  one_bit_off   | false
-  one_byte_more | false
-  not_a_save    | false
-}
-
-// Does that to the game's own save in game.sav, given an earlier save of that game and another's.
-fn Tampering.apply(self, way: Way, earlier: [u8], other: [u8]) {
-  own = contents_of("game.sav")
-  last = own.size - 1
-  match self {
-    :same_save => put(way, own)
-    :no_file => remove_file("game.sav")
-    :empty => put(way, [])
-    :first_byte => put(way, own[..1])
-    :all_but_last => put(way, own[..last])
-    :other_save => put(way, other)
-    :other_cut => put(way, other[..own.size / 2])
-    :earlier_save => put(way, earlier)
-    :one_bit_off => put(way, own[..last] + [own[last] ^ 1])
-    :one_byte_more => put(way, concat([own, "\n"]))
-    :not_a_save => put(way, "glue\n")
-  }
-}
-
-// What the player types after the tampering. If the game carries on, it prints `last_words` last,
-// and a resumed game's greeting and record have `resumed` in them.
-table Ending | input: Str         | last_words: Str     | resumed: Str {
-  swap       | "21y\n"            | "Swaps: 2. Par: 3." | "Swaps: 2. Par: 3.\neasy 1: skipped"
-  win        | "21y\n22p\nquit\n" | "Goodbye."          | "easy 1: skipped\neasy 2: 3 swaps"
-  skip       | "skip\n"           | "Swaps: 0. Par: 3." | "easy 1: skipped\neasy 2: skipped"
-  quit       | "quit\n"           | "Goodbye."          | "Swaps: 1. Par: 3.\neasy 1: skipped"
-  nothing    | ""                 | "Swaps: 1. Par: 3." | "Swaps: 1. Par: 3.\neasy 1: skipped"
-}
-
-test "at a change and on leaving, what the file holds decides, however it got there"
-    with scenarios {
-  set_time_limit(120s)
-  with_tool(() => {
-    // This wins easy 10, skips easy 1 and is then on easy 2.
-    _ = without_diagrams("-s game.sav -b 10", "14b\n29g\n2p\nnew 1\nskip\n")
-    (earlier, other) = (contents_of("game.sav"), other_save())
-
-    // After one swap there, the game has either written its last save, or only read it.
-    (first_sitting, second_sitting) = each(("", "19y\n"), ("19y\n", ""))
-    _ = without_diagrams("-s game.sav", first_sitting)
-    game = playing("-s game.sav", second_sitting, "Swaps: 1.")
-    seen = game.stdout()
-
-    (tampering, ending) = (each(Tampering.all), each(Ending.all))
-    tampering.apply(each(Way.all), earlier, other)
-    tampered = read_file_bytes("game.sav")
-    game.type_text(ending.input)
-    if ending == :nothing or tampering.is_harmless { game.close_input() }
-    if tampering.is_harmless {
-      expect game.wait_for_exit(5s) == 0 and game.stdout().ends_with("{ending.last_words}\n")
-      resumed = without_diagrams("-s game.sav", "record\n")
-      expect resumed.contains(ending.resumed) and resumed.contains("easy 10: 3 swaps")
-    } else {
-      expect_stop(game, tampered)
-      expect game.stdout() == seen
-    }
-  })
-}
-
-test "a save that's moved into place while a slow disk syncs stops the game, and stays"
-    with scenarios {
-  with_tool(() => {
-    other = other_save()
-    game = playing("-s game.sav -b 1", "", "Swaps: 0.")
-    seen = game.stdout()
-    can_trade_names = each(true, false)
-    main_host().edit_disk(disk => { disk.supports_swaps = can_trade_names })
-    set_disk_fault(:slow(2s))
-    game.type_text("2g\n")
-    scenarios.wait(200ms)
-    put(:mv, other)
-    expect_stop(game, other, time_limit: 20s)
-    expect game.stdout() == seen
-  })
-}
-
-// The simulated machine starts with a folder called data.
-fn file_names() -> List<Text> {
-  main_host().run_function(() => io.list_names(".")).filter(name => name != "data")
-}
-
-const operation_limit = 50  // more file operations than one save makes
-
-// Makes a swap, and has `tamper` run just before one of that save's file operations, each in turn.
-// Then it quits. Returns none once there are no more operations.
-fn tampered_during_save(tamper: concurrent fn()) -> HostProcess? {
-  game = playing("-s game.sav -b 1", "", "Swaps: 0.")
-  if each(false, true) { remove_file("game.sav") }
-  operation = each(1..=operation_limit)
-  (_, tampered) = sim.pause_at_file_operation(
-    operation,
-    1m,
-    () => {
-      game.type_text("2g\n")
-      expect becomes_true(5s, () => game.stdout().contains("Swaps: 1.") or game.exit_code() == 1)
-    },
-    _ => tamper(),
-  )
-
-  if tampered is none { return none }
-  expect operation < operation_limit
-  if game.exit_code() is none { game.type_text("quit\n") }
-  game
-}
-
-test "another save is never overwritten, at whatever point of a save it arrives" with scenarios {
-  set_time_limit(120s)
-  with_tool(() => {
-    (way, other) = (each(Way.all), other_save())
-    game = tampered_during_save(() => put(way, other)) else return
-    expect_stop(game, other)
-    expect file_names() == ["game.sav", "other.sav"]
-  })
-}
-
-type Mishap = removed | emptied | cut | copied
-
-test "the game carries on, at whatever point of a save its file is copied, cut or removed"
-    with scenarios {
-  set_time_limit(120s)
-  with_tool(() => {
-    (way, mishap) = (each(Way.all), each(Mishap.all))
-    game = tampered_during_save(() => {
-      own = read_file_bytes("game.sav") else []
-      match mishap {
-        :removed => remove_file("game.sav")
-        :emptied => put(way, [])
-        :cut => put(way, own.first_items(50))
-        :copied => put(way, own)
-      }
-    }) else return
-
-    expect game.wait_for_exit(5s) == 0 and game.stderr() == ""
-    expect without_diagrams("-s game.sav").ends_with("Ball 1, easy. Swaps: 1. Par: 3.")
-    expect file_names() == ["game.sav"]
   })
 }
