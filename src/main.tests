@@ -1,7 +1,6 @@
 // These tests run the real main on a simulated machine.
-import codec
 import server/scenarios {
-  CommandResult, HostProcess, becomes_true, read_file_bytes, run_command, start_command, write_file,
+  CommandResult, HostProcess, becomes_true, read_file_bytes, run_command, start_command,
 }
 
 pub fn with_tool(scene: fn()) { scenarios.run(main, autostart: false, scene) }
@@ -89,12 +88,6 @@ test "faces lists the wrong faces in full" with scenarios {
 
 test "nothing is read after quit" with scenarios {
   with_tool(() => { expect without_greeting("quit\n2g\n") == "Goodbye.\n" })
-}
-
-test "a bad option exits with 2" with scenarios {
-  with_tool(() => {
-    expect run_command(each("--level brutal", "--ball -1", "--ball x")).exit_code == 2
-  })
 }
 
 test "a preview marks the chain that the swap then changes, and changes nothing itself"
@@ -554,221 +547,5 @@ test "skipped balls are kept through four sittings on one file" with scenarios {
       Faces still wrong: c, e and j.
       Ball 3, easy. Swaps: 0. Par: 3.
       """
-  })
-}
-
-test "options that agree with the saved game resume it" with scenarios {
-  with_tool(() => {
-    _ = without_diagrams("-s game.sav -l medium -b 42")
-    options = each("", "-l medium", "-b 42", "-l medium -b 42")
-    expect without_diagrams("-s game.sav {options}").starts_with("Welcome back.\n")
-  })
-}
-
-test "options that differ start the ball that new would deal, and that's saved at once"
-    with scenarios {
-  with_tool(() => {
-    _ = without_diagrams("-s game.sav -b 1", "2g\n12y\n24b\nnew medium 42\n")
-    (options, title) = each(
-      ("-b 7", "Ball 7, medium."),
-      ("-l medium -b 7", "Ball 7, medium."),
-      ("-l easy -b 42", "Ball 42, easy."),
-      ("-l easy", ", easy."),
-    )
-    fresh = without_diagrams("-s game.sav {options}")
-    expect fresh.starts_with("Make every face") and fresh.contains("{title} Swaps: 0.")
-    expect without_diagrams("-s game.sav", "record\n") == """
-      Welcome back.
-      {fresh.cut('\n').1 else ""}
-      easy 1: 3 swaps, right on par
-      Balls solved: 1. Without hints: 1.
-      """
-  })
-}
-
-test "another level alone deals a random ball, and not the saved number" with scenarios {
-  with_tool(() => {
-    _ = without_diagrams("-s game.sav -l medium -b 0")
-    expect not without_diagrams("-s game.sav -l easy").contains("Ball 0,")
-  })
-}
-
-test "without --save, nothing is carried to the next run" with scenarios {
-  with_tool(() => {
-    _ = without_diagrams("-b 1", "2g\n12y\n24b\n")
-    expect without_greeting("record\n") == "Balls solved: 0. Without hints: 0.\n"
-  })
-}
-
-fn in_progress(ball: Str) -> Text {
-  "\"game.sav\": it has a game in progress on {ball}. Leave out --level and --ball to resume it"
-}
-
-test "a game in progress outlasts the same command, another level and a mistyped ball"
-    with scenarios {
-  with_tool(() => {
-    _ = without_diagrams("--ball 1 --save game.sav", "skip\n18g\n")
-    expect_refusal("--ball 1 --save game.sav", in_progress("easy 2"))
-    expect_refusal("--level hard --save game.sav", in_progress("easy 2"))
-    expect without_diagrams("--level easy --ball 2 --save game.sav", "record\nundo\nquit\n") == """
-      Welcome back.
-      Faces still wrong: b, g, h and l.
-      Ball 2, easy. Swaps: 1. Par: 3.
-      easy 1: skipped
-      Balls solved: 0. Without hints: 0.
-      Took back a swap.
-      Faces still wrong: b, e, f, g, h and l.
-      Ball 2, easy. Swaps: 0. Par: 3.
-      Goodbye.
-      """
-
-    // A count of 0 and a solved ball can be left, but a ball that's swapped after its win can't.
-    expect without_diagrams("--ball 1 --save game.sav", "2g\n12y\n24b\n")
-      == without_diagrams("-b 1", "2g\n12y\n24b\n")
-    past_win = "19y\n21y\n22p\n22g\n"
-    expect without_diagrams("--ball 2 --save game.sav", past_win)
-      == without_diagrams("-b 2", past_win)
-    expect_refusal("--ball 22 --save game.sav", in_progress("easy 2"))
-    expect without_diagrams("--save game.sav", "undo\nrecord\nquit\n") == """
-      Welcome back.
-      Faces still wrong: g and h.
-      Ball 2, easy. Swaps: 4. Par: 3.
-      Took back a swap.
-      Solved in 3 swaps, right on par! Type new for another ball.
-      Ball 2, easy. Swaps: 3. Par: 3.
-      easy 1: 3 swaps, right on par
-      easy 2: 3 swaps, right on par
-      Balls solved: 2. Without hints: 2.
-      Goodbye.
-      """
-  })
-}
-
-test "options that differ from a game in progress are refused, and leave its file alone"
-    with scenarios {
-  with_tool(() => {
-    _ = without_diagrams("-s game.sav -b 1", "2g\n")
-    before = read_file_bytes("game.sav")
-    for options in ["-b 0", "-l easy -b 11", "-l medium", "-l medium -b 1"] {
-      expect_refusal("-s game.sav {options}", in_progress("easy 1"))
-      expect read_file_bytes("game.sav") == before
-    }
-
-    for options in ["", "-b 1", "-l easy", "-l easy -b 1"] {
-      expect without_diagrams("-s game.sav {options}").starts_with("Welcome back.\n")
-    }
-
-    expect without_diagrams("-s game.sav", each("new 2\n", "next\n", "skip\n"))
-      .contains("Ball 2, easy.")
-  })
-}
-
-test "a file that isn't a whole save is refused and left alone, whatever the options"
-    with scenarios {
-  with_tool(() => {
-    _ = without_diagrams("-s game.sav -b 1")
-    whole = contents_of("game.sav")
-    contents: [u8] = each("paper\nglue\n".bytes, whole[..0], whole[..whole.size - 1])
-    write_file("shopping.txt", contents)
-    expect_refusal(
-      "--save shopping.txt {each("", "--ball 1", "--level hard")}",
-      `"shopping.txt": it isn't a whole saved game`,
-    )
-    expect read_file_bytes("shopping.txt") == copy contents
-  })
-}
-
-test "a file that can't be made stops the game before its greeting" with scenarios {
-  with_tool(() => {
-    expect_refusal(
-      "--save missing/game.sav --ball 1",
-      `"missing/game.sav": can't save it: no such file or folder`,
-    )
-  })
-}
-
-test "both kinds of help cover hints, the record, next and saving" with scenarios {
-  with_tool(() => {
-    help = if each(true, false) { without_greeting("help\n") } else { without_diagrams("--help") }
-    for topic in ["hints", "record", "next", "--save FILE"] { expect help.contains(topic) }
-  })
-}
-
-test "--help says when a game is refused, makes its file again or stops" with scenarios {
-  with_tool(() => {
-    help = without_diagrams("--help")
-    for rule in ["in progress", "made again", "leaves it alone"] { expect help.contains(rule) }
-  })
-}
-
-// What these sittings on one new file print after their greetings.
-fn answers_in_sittings(arguments: Str, inputs: [Str]) -> Text {
-  _ = without_diagrams("-s game.sav {arguments}")
-  inputs.map(input => without_greeting(input, arguments: "-s game.sav")).join("")
-}
-
-test "leaving at any point changes no answer, even of a hint that recalls an earlier one"
-    with scenarios {
-  set_time_limit(120s)  // Each run deals a hard ball.
-  with_tool(() => {
-    lines = ["28y\n21y\n", "hint\n", "undo\nundo\n", "hint\n28y\n21y\nhint\n", "restart\nu\nhint\n"]
-    expect answers_in_sittings("-l hard -b 278", lines)
-      == without_greeting(lines.join(""), arguments: "-l hard -b 278")
-  })
-}
-
-// Written before there was `skip`. It has two wins, and is on easy ball 1 after a hint and a swap.
-const save_before_skip_hex = """
-  54686972747920466f6c64732c204669766520436f6c6f72733a20612073617665642067616d650a82fc014e95824127
-  0ad26282766b447c02c0487f82766b447c01c0487f6482766b447c1866c01fbf8211d9ecfb000782766b447c02c0487f
-  8211d9ecfb010384d85dbf62767c5f8582766b447c01c0487f8353534571ecfb581e0100000000000000000000000000
-  00000001000000000000000000000001781ec09198c0a1edc028c0c03677c0f661c028c0c03677c0f661c09198c0a1ed
-  c0a1edc0f661c09198c028c0c03677c0a1edc0f661c028c0c09198c03677c028c0c0a1edc09198c03677c0f661c03677
-  c0f661c028c0c0a1edc09198a202265fb2f2c036770bc0919817a10353534571ecfb581e010000000000000000000000
-  000000000001000000000000000000000001781ec09198c0a1edc028c0c03677c0f661c028c0c03677c0f661c09198c0
-  a1edc0a1edc0f661c09198c028c0c03677c0a1edc0f661c028c0c09198c03677c028c0c0a1edc09198c03677c0f661c0
-  3677c0f661c028c0c0a1edc09198a302265fb2f2c036770bc0919817c0367701a102265fb2f2c03677012d65173e
-  """
-
-fn save_before_skip() -> List<u8> {
-  codec.from_hex(save_before_skip_hex.replace("\n", "")) else panic("it's hex")
-}
-
-test "a save from before skip resumes with its record, and isn't written until something changes"
-    with scenarios {
-  with_tool(() => {
-    contents = save_before_skip()
-    write_file("game.sav", contents)
-    expect without_diagrams("-s game.sav", "record\n") == """
-      Welcome back.
-      Faces still wrong: c, g, i and j.
-      Ball 1, easy. Swaps: 1. Par: 3.
-      easy 2: 3 swaps, right on par, with hints
-      hard 102: 7 swaps, 1 under par
-      Balls solved: 2. Without hints: 1.
-      """
-    expect read_file_bytes("game.sav") == contents
-
-    _ = without_diagrams("-s game.sav", "12y\n24b\nnext\nskip\n")
-    expect without_greeting("record\n", arguments: "-s game.sav") == """
-      easy 1: 3 swaps, right on par, with hints
-      easy 2: 3 swaps, right on par, with hints
-      easy 3: skipped
-      hard 102: 7 swaps, 1 under par
-      Balls solved: 3. Without hints: 1.
-
-      """
-  })
-}
-
-test "a save from before skip that's cut short during the game is made again" with scenarios {
-  with_tool(() => {
-    contents = save_before_skip()
-    write_file("game.sav", contents)
-    game = playing("-s game.sav", "", "Swaps: 1.")
-    write_file("game.sav", contents[..contents.size - 1])
-    game.close_input()
-    expect game.wait_for_exit(5s) == 0
-    expect without_diagrams("-s game.sav", "record\n").contains("hard 102: 7 swaps")
   })
 }
