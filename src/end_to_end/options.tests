@@ -2,9 +2,11 @@
 import server/scenarios { read_file_bytes, run_command }
 import /src/main { expect_refusal, with_tool, without_diagrams, without_greeting }
 
-test "a bad option exits with 2" with scenarios {
+test "a bad option is named, and exits with 2" with scenarios {
   with_tool(() => {
-    expect run_command(each("--level brutal", "--ball -1", "--ball x")).exit_code == 2
+    (option, value) = each(("--level", "brutal"), ("--ball", "-1"), ("--ball", "x"))
+    outcome = run_command("{option} {value}", input: "quit\n")
+    expect outcome.exit_code == 2 and outcome.stdout == "" and outcome.stderr.contains(option)
   })
 }
 

@@ -1,6 +1,6 @@
 // Each command's answer, in a game that has no save file.
 import server/scenarios { run_command }
-import /src/main { with_tool, without_greeting }
+import /src/main { with_tool, without_diagrams, without_greeting }
 
 test "the greeting shows the ball and its wrong faces" with scenarios {
   with_tool(() => {
@@ -31,6 +31,38 @@ test "a refused swap or a mistake gets one line, and the game goes on" with scen
       Pick a unit by its number, from 1 to 30.
       That isn't a command. Type help to see them all.
 
+      """
+  })
+}
+
+test "each kind of mistake has its own answer, and a command can be spelled in several ways"
+    with scenarios {
+  with_tool(() => {
+    input = "6p\n1r\n2b\n31r\n0 red\n12\n12 pink\npreview\n"
+      + "new brutal\nnew 1 2\n\n  SWAP 2  GREEN \nu\nexit\n"
+    expect without_diagrams("-b 1", input) == """
+      Make every face show all five colors. Type a unit and a color, or help.
+      Faces still wrong: a, c, g, i and j.
+      Ball 1, easy. Swaps: 0. Par: 3.
+      Unit 1 is glued, so the chain 1P-6R can't swap.
+      Unit 1 is glued.
+      Unit 2 is already blue.
+      Pick a unit by its number, from 1 to 30.
+      Pick a unit by its number, from 1 to 30.
+      Name one color after the unit: red, green, blue, yellow or purple, or its letter.
+      Name one color after the unit: red, green, blue, yellow or purple, or its letter.
+      Pick a unit by its number, from 1 to 30.
+      After new, you can name a level (easy, medium or hard) and a ball's number.
+      After new, you can name a level (easy, medium or hard) and a ball's number.
+      Faces still wrong: a, c, g, i and j.
+      Ball 1, easy. Swaps: 0. Par: 3.
+      Swapped blue and green along 2B.
+      Faces still wrong: c, g, i and j.
+      Ball 1, easy. Swaps: 1. Par: 3.
+      Took back a swap.
+      Faces still wrong: a, c, g, i and j.
+      Ball 1, easy. Swaps: 0. Par: 3.
+      Goodbye.
       """
   })
 }
@@ -84,6 +116,46 @@ test "a preview of a unit's own color draws nothing" with scenarios {
   })
 }
 
+test "a preview of a unit lists its four chains" with scenarios {
+  with_tool(() => {
+    expect without_greeting("p 7") == """
+         red: The chain 7Y would spoil b.
+       green: The chain 7Y would fix c, but spoil b.
+        blue: The chain 15B-8Y-2B-7Y-12B would fix g, but spoil h.
+      purple: Unit 1 is glued, so the chain 5Y-1P-7Y-13P can't swap.
+
+      """
+  })
+}
+
+test "each kind of preview leaves the same faces wrong" with scenarios {
+  with_tool(() => {
+    expect without_diagrams("-b 1", "preview 7 blue\np 7\np 7 purple\np 7y\nfaces\nshow\n") == """
+      Make every face show all five colors. Type a unit and a color, or help.
+      Faces still wrong: a, c, g, i and j.
+      Ball 1, easy. Swaps: 0. Par: 3.
+      The chain 15B-8Y-2B-7Y-12B would fix g, but spoil h.
+      Faces still wrong: a, c, g, i and j.
+      Ball 1, easy. Swaps: 0. Par: 3.
+         red: The chain 7Y would spoil b.
+       green: The chain 7Y would fix c, but spoil b.
+        blue: The chain 15B-8Y-2B-7Y-12B would fix g, but spoil h.
+      purple: Unit 1 is glued, so the chain 5Y-1P-7Y-13P can't swap.
+      Unit 1 is glued, so the chain 5Y-1P-7Y-13P can't swap.
+      Faces still wrong: a, c, g, i and j.
+      Ball 1, easy. Swaps: 0. Par: 3.
+      Unit 7 is already yellow.
+      (a)  1P  2B  3R  4B  5Y  lacks green; repeats blue
+      (c)  2B  7Y 13P 14R  8Y  lacks green; repeats yellow
+      (g) 26B 21R 12B 13P 22G  lacks yellow; repeats blue
+      (i) 28R 23P 16G 17Y 24P  lacks blue; repeats purple
+      (j) 29G 24P 18R 19P 25Y  lacks blue; repeats purple
+      Faces still wrong: a, c, g, i and j.
+      Ball 1, easy. Swaps: 0. Par: 3.
+      """
+  })
+}
+
 test "help gives the rules and every command, and leaves the game alone" with scenarios {
   with_tool(() => {
     help = without_greeting("help\n")
@@ -96,18 +168,6 @@ test "help gives the rules and every command, and leaves the game alone" with sc
     }
 
     expect without_greeting("?\nshow\n") == help + without_greeting("show\n")
-  })
-}
-
-test "a preview of a unit lists its four chains" with scenarios {
-  with_tool(() => {
-    expect without_greeting("p 7") == """
-         red: The chain 7Y would spoil b.
-       green: The chain 7Y would fix c, but spoil b.
-        blue: The chain 15B-8Y-2B-7Y-12B would fix g, but spoil h.
-      purple: Unit 1 is glued, so the chain 5Y-1P-7Y-13P can't swap.
-
-      """
   })
 }
 
@@ -157,6 +217,36 @@ test "typing what the hints suggest wins the game" with scenarios {
         .cut_text("Took back a swap.\n").1
         ?.starts_with("Faces still wrong")
       == true
+  })
+}
+
+test "a hint promises more after a detour, and par again once that is undone" with scenarios {
+  with_tool(() => {
+    expect without_diagrams("-l hard -b 278", "28y\n21y\nhint\nundo\nundo\nhint\n") == """
+      Make every face show all five colors. Type a unit and a color, or help.
+      Faces still wrong: a, b, d, f, g, h, i, j, k and l.
+      Ball 278, hard. Swaps: 0. Par: 8.
+      Swapped green and yellow along 14Y-15G-23Y-28G-29Y-30G.
+      Faces still wrong: a, b, c, d, f, g, h, i, j, k and l.
+      Ball 278, hard. Swaps: 1. Par: 8.
+      Swapped blue and yellow along 25B-30Y-21B-12Y-7B.
+      Faces still wrong: a, b, c, d, f, g, h, i, j and k.
+      Ball 278, hard. Swaps: 2. Par: 8.
+      Try 14 blue. The ball can be solved in 9 swaps from here.
+      The chain 22B-14G would fix c and g.
+      Faces still wrong: a, b, c, d, f, g, h, i, j and k.
+      Ball 278, hard. Swaps: 2. Par: 8.
+      Took back a swap.
+      Faces still wrong: a, b, c, d, f, g, h, i, j, k and l.
+      Ball 278, hard. Swaps: 1. Par: 8.
+      Took back a swap.
+      Faces still wrong: a, b, d, f, g, h, i, j, k and l.
+      Ball 278, hard. Swaps: 0. Par: 8.
+      Try 1 red. The ball can be solved in 8 swaps from here.
+      The chain 1P would fix b.
+      Faces still wrong: a, b, d, f, g, h, i, j, k and l.
+      Ball 278, hard. Swaps: 0. Par: 8.
+      """
   })
 }
 

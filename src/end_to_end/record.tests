@@ -344,3 +344,63 @@ test "skipped balls are kept through four sittings on one file" with scenarios {
       """
   })
 }
+
+test "a ball that's won and then skipped still has its win in the next sitting" with scenarios {
+  with_tool(() => {
+    input = "2g\n12y\np 24b\n24b\nfaces\nskip\nrecord\nq\n"
+    expect without_diagrams("-b 1 -s game.sav", input) == """
+      Make every face show all five colors. Type a unit and a color, or help.
+      Faces still wrong: a, c, g, i and j.
+      Ball 1, easy. Swaps: 0. Par: 3.
+      Swapped blue and green along 2B.
+      Faces still wrong: c, g, i and j.
+      Ball 1, easy. Swaps: 1. Par: 3.
+      Swapped blue and yellow along 7Y-12B.
+      Faces still wrong: i and j.
+      Ball 1, easy. Swaps: 2. Par: 3.
+      The chain 24P would solve the ball.
+      Faces still wrong: i and j.
+      Ball 1, easy. Swaps: 2. Par: 3.
+      Swapped purple and blue along 24P.
+      Solved in 3 swaps, right on par! Type new for another ball.
+      Ball 1, easy. Swaps: 3. Par: 3.
+      Every face shows all five colors.
+      Skipped easy 1. Here's a new ball.
+      Faces still wrong: b, e, f, g, h and l.
+      Ball 2, easy. Swaps: 0. Par: 3.
+      easy 1: 3 swaps, right on par
+      Balls solved: 1. Without hints: 1.
+      Goodbye.
+      """
+
+    expect without_diagrams("-s game.sav", "record\nnew 42 hard\nfaces\np 3\nnew 42 medium\n")
+      == """
+        Welcome back.
+        Faces still wrong: b, e, f, g, h and l.
+        Ball 2, easy. Swaps: 0. Par: 3.
+        easy 1: 3 swaps, right on par
+        Balls solved: 1. Without hints: 1.
+        Here's a new ball.
+        Faces still wrong: a, b, c, d, e, g, h, i, j, k and l.
+        Ball 42, hard. Swaps: 0. Par: 8.
+        (a)  1G  2Y  3R  4G  5B  lacks purple; repeats green
+        (b)  1G  6R 11B 12Y  7B  lacks purple; repeats blue
+        (c)  2Y  7B 13P 14G  8B  lacks red; repeats blue
+        (d)  3R  8B 15R 16Y  9P  lacks green; repeats red
+        (e)  4G  9P 17G 18P 10Y  lacks red and blue; repeats green and purple
+        (g) 26B 21P 12Y 13P 22R  lacks green; repeats purple
+        (h) 27G 22R 14G 15R 23B  lacks yellow and purple; repeats red and green
+        (i) 28Y 23B 16Y 17G 24R  lacks purple; repeats yellow
+        (j) 29G 24R 18P 19G 25Y  lacks blue; repeats green
+        (k) 30R 25Y 20P 11B 21P  lacks green; repeats purple
+        (l) 26B 27G 28Y 29G 30R  lacks purple; repeats green
+         green: The chain 4G-3R would fix d.
+          blue: Unit 8 is glued, so the chain 23B-15R-8B-3R can't swap.
+        yellow: The chain 2Y-3R would leave the same faces wrong.
+        purple: The chain 9P-3R would leave the same faces wrong.
+        Here's a new ball.
+        Faces still wrong: a, b, c, f, g, i, j, k and l.
+        Ball 42, medium. Swaps: 0. Par: 5.
+        """
+  })
+}
