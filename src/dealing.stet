@@ -15,13 +15,21 @@ pub table Level | par: Size | glued_units: Size {
 // Says which ball is meant, since a level and a number always deal the same one.
 pub data BallId { level: Level, number: Size }
 
-// A number for a ball that the player didn't choose. It's short, so that it's easy to type again.
-pub fn random_number() -> Size { 1 + Random.below(99_999) }
+pub fn BallId.new(level: Level, number: Size) -> BallId { BallId { level, number } }
 
-pub fn deal(level: Level, number: Size) -> Scramble {
-  claim not result.ball().is_solved() and result.size() == level.par
+// As in "easy 2". It's a LogLine so that an error message doesn't put quotes around it.
+pub fn BallId.name(self) -> LogLine { "{@level} {@number}" }
 
-  var rng = random.stream(number, Int(level))
+// The ball with this number, or else a random one, whose number is short enough to type again.
+pub fn choose(level: Level, number: Size?) -> BallId {
+  BallId(level, number else (1 + Random.below(99_999)))
+}
+
+pub fn deal(id: BallId) -> Scramble {
+  claim not result.ball().is_solved() and result.size() == id.level.par
+
+  level = id.level
+  var rng = random.stream(id.number, Int(level))
   loop {
     scramble = scrambled(solved_ball(level.glued_units, edit rng), level.par, edit rng)
     ball = scramble.ball()

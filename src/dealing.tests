@@ -5,7 +5,7 @@ test "a dealt ball is wrong, has its level's glue, and its way back solves it" (
   number: Size,
 ) {
   set_time_limit(120s)  // Dealing a hard ball takes several searches.
-  var scramble = deal(level, number)
+  var scramble = deal(BallId(level, number))
   expect not scramble.ball().is_solved()
   expect scramble.ball().glued.count(is_glued => is_glued) == level.glued_units
 
@@ -18,12 +18,12 @@ test "a dealt ball is wrong, has its level's glue, and its way back solves it" (
 }
 
 test "a number always gives the same ball, and other numbers give other balls" {
-  expect deal(:easy, 7).ball() == deal(:easy, 7).ball()
-  expect Set.of(List.filled_by(20, number => deal(:easy, number).ball().colors)).size == 20
+  expect deal(BallId(:easy, 7)).ball() == deal(BallId(:easy, 7)).ball()
+  expect Set.of(List.filled_by(20, number => deal(BallId(:easy, number)).ball().colors)).size == 20
 }
 
 test "no easy ball is solved by one or two swaps" {
-  ball = deal(:easy, each(0..10)).ball()
+  ball = deal(BallId(:easy, each(0..10))).ball()
   for first in ball.legal_swaps() {
     next = ball.after(first) else panic("the swap is legal")
     expect not next.is_solved()
@@ -33,7 +33,7 @@ test "no easy ball is solved by one or two swaps" {
 
 // A dealt ball's colors, the numbers of its glued units, and how many swaps scrambled it.
 fn describe_deal(level: Level, number: Size) -> Text {
-  scramble = deal(level, number)
+  scramble = deal(BallId(level, number))
   ball = scramble.ball()
   glued = shape.all_units.filter(unit => ball.glued[unit]).map(unit => unit + 1)
   "{letters(ball)} {glued} {scramble.size()}"

@@ -1,6 +1,6 @@
 // One puzzle as it's being played.
 import ./ball { Ball, Swap }
-import ./dealing { BallId, Level }
+import ./dealing { BallId }
 import ./scramble { SavedScramble, Scramble }
 import ./solver
 
@@ -9,8 +9,7 @@ import ./solver
 const max_hint_search = 30
 
 pub type Game {
-  pub readonly level: Level,
-  pub readonly number: Size,
+  pub readonly id: BallId,
   dealt: Scramble,
   current: Scramble,
   promised: List<Scramble>,    // the solutions behind par and each hint so far
@@ -29,7 +28,7 @@ pub type Game {
   // Nothing that the player does changes which ball was dealt.
   claim every method { @has_deal_of(old self) }
   // Par is the first promise, and no promise is ever dropped.
-  claim @promised.size > 0 and @promised[0].solves(@dealt.ball(), @level.par)
+  claim @promised.size > 0 and @promised[0].solves(@dealt.ball(), @id.level.par)
   claim @promised[0] == @dealt
   claim every method { @promised.starts_with(old @promised) }
 
@@ -38,26 +37,24 @@ spec fn ball_at(earlier: [Ball], current: Ball, count: Int) -> Ball {
   if 0 <= count < earlier.size { earlier[count] } else { current }
 }
 
-pub fn Game.new(level: Level, number: Size) -> Game {
+pub fn Game.new(id: BallId) -> Game {
   claim not result.ball().is_solved() and result.swap_count() == 0
-  claim result.level == level and result.number == number
-  claim result.ball() == dealing.deal(level, number).ball() and result.dealt_ball() == result.ball()
-  claim result.ball().is_solvable_in(level.par)
-  claim result.was_dealt(dealing.deal(level, number))
+  claim result.id == id
+  claim result.ball() == dealing.deal(id).ball() and result.dealt_ball() == result.ball()
+  claim result.ball().is_solvable_in(id.level.par)
+  claim result.was_dealt(dealing.deal(id))
 
-  dealt = dealing.deal(level, number)
+  dealt = dealing.deal(id)
   proof dealt.is_solvable()
-  Game { level, number, dealt, current: dealt, promised: [dealt] }
+  Game { id, dealt, current: dealt, promised: [dealt] }
 }
-
-pub fn Game.id(self) -> BallId { BallId { level: @level, number: @number } }
 
 pub fn Game.ball(self) -> Ball { @current.ball() }
 
 pub spec fn Game.dealt_ball(self) -> Ball { @dealt.ball() }
 
 pub spec fn Game.has_deal_of(self, other: Game) -> Bool {
-  identical(@dealt, other.dealt) and @level == other.level and @number == other.number
+  identical(@dealt, other.dealt) and @id == other.id
 }
 
 // Every ball that the player's swaps have led through, from the dealt one to the current one.
@@ -151,7 +148,7 @@ pub fn Game.hint(edit self) -> Hint? {
   }
 
   // However the player comes back to a ball, its hint is no worse than par or an earlier hint was.
-  claim if result is some(hint) and @ball() == @dealt_ball() { hint.swaps_left <= @level.par }
+  claim if result is some(hint) and @ball() == @dealt_ball() { hint.swaps_left <= @id.level.par }
   claim if result is some(hint) {
     every solution in old @promised { not solution.beats(@ball(), hint.swaps_left) }
   }
@@ -179,7 +176,7 @@ pub data SavedGame {
 }
 
 pub spec fn Game.is_saved_as(self, saved: SavedGame) -> Bool {
-  saved.id == @id()
+  saved.id == @id
     and saved.reversals == @reversals
     and @current.is_saved_as(saved.current)
     and saved.hints.size == @promised.size - 1
@@ -192,25 +189,24 @@ pub fn Game.saved(self) -> SavedGame {
   claim @is_saved_as(result)
 
   hints = @promised[1..].map(solution => solution.saved())
-  SavedGame { id: @id(), reversals: @reversals, current: @current.saved(), hints }
+  SavedGame { id: @id, reversals: @reversals, current: @current.saved(), hints }
 }
 
 // Returns none unless legal swaps lead from the numbered ball to the saved one.
 pub fn Game.restore(saved: SavedGame) -> Game? {
   // The type's claims say that the swaps lead back to the dealt ball, and this says which that is.
   claim if result is some(game) {
-    game.id() == saved.id and game.was_dealt(dealing.deal(game.level, game.number))
+    game.id == saved.id and game.was_dealt(dealing.deal(game.id))
   }
 
   // A game that was saved is never refused, and comes back the same in every part.
   claim every original: Game {
-    if original.is_saved_as(saved)
-        and original.was_dealt(dealing.deal(saved.id.level, saved.id.number)) {
+    if original.is_saved_as(saved) and original.was_dealt(dealing.deal(saved.id)) {
       result is some(game) and identical(game, original)
     }
   }
 
-  dealt = dealing.deal(saved.id.level, saved.id.number)
+  dealt = dealing.deal(saved.id)
   current = try Scramble.restore(saved.current)
   var promised: List<Scramble> = [dealt]
   for done, hint in saved.hints {
@@ -241,6 +237,5 @@ pub fn Game.restore(saved: SavedGame) -> Game? {
   }
 
   if ball != dealt.ball() { return none }
-  BallId { level, number } = saved.id
-  Game { level, number, dealt, current, promised, reversals: saved.reversals, earlier }
+  Game { id: saved.id, dealt, current, promised, reversals: saved.reversals, earlier }
 }

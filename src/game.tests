@@ -1,8 +1,9 @@
 import random
+import ./dealing { Level }
 import ./helpers { pick }
 
 test "a refused swap changes nothing, and isn't counted" {
-  var game = Game(:easy, 1)
+  var game = Game(BallId(:easy, 1))
   dealt = game.ball()
   glued = dealt.glued.find(true) else panic("an easy ball has glued units")
   color = each(ball.Color.all)
@@ -12,7 +13,7 @@ test "a refused swap changes nothing, and isn't counted" {
 }
 
 test "a legal swap is made and counted" {
-  var game = Game(:easy, 1)
+  var game = Game(BallId(:easy, 1))
   dealt = game.ball()
   swap = dealt.legal_swaps()[0]
   game.swap(swap)
@@ -22,7 +23,7 @@ test "a legal swap is made and counted" {
 
 test "undo goes back through every earlier ball" (level: Level, swaps: List<Swap>) {
   set_time_limit(120s)  // Dealing a hard ball takes several searches.
-  var game = Game(level, 1), earlier = List<Ball>()
+  var game = Game(BallId(level, 1)), earlier = List<Ball>()
   for swap in swaps {
     before = game.ball()
     game.swap(swap) catch _ { continue }
@@ -38,7 +39,7 @@ test "undo goes back through every earlier ball" (level: Level, swaps: List<Swap
 }
 
 test "following hints solves the ball in no more swaps than they promise" {
-  var game = Game(each(Level.all), 2), rng = random.new(3)
+  var game = Game(BallId(each(Level.all), 2)), rng = random.new(3)
   for _ in 0..each(0, 2, 60) {
     game.swap(rng.choice(game.ball().legal_swaps()) else panic("a swap can at least be taken back"))
   }
@@ -60,7 +61,7 @@ test "a saved game is restored with its swaps and all the solutions behind its h
   moves: Moves,
 ) {
   set_time_limit(120s)  // Each hint is a search.
-  var game = Game(:easy, 1)
+  var game = Game(BallId(:easy, 1))
   for move in moves {
     match move {
       :swap(swap) => game.swap(swap) catch _ {}
@@ -71,13 +72,13 @@ test "a saved game is restored with its swaps and all the solutions behind its h
   }
 
   restored = Game.restore(game.saved()) else panic("a game that was played can be restored")
-  expect restored.id() == game.id() and restored.reversals == game.reversals
+  expect restored.id == game.id and restored.reversals == game.reversals
   expect restored.dealt == game.dealt and restored.current == game.current
   expect restored.promised == game.promised
 }
 
 test "a game that legal swaps couldn't have reached isn't restored" {
-  var game = Game(:easy, 1)
+  var game = Game(BallId(:easy, 1))
   game.swap(pick(2, :green))
   _ = game.hint()
   var saved = game.saved()

@@ -2,7 +2,7 @@
 import cli
 import io
 import terminal
-import ./dealing { Level }
+import ./dealing { BallId, Level }
 import ./game { Game }
 import ./record { Record }
 import ./save_file { SaveFile }
@@ -32,15 +32,15 @@ Options is cli.Cli {
 // How the program starts.
 data Opening { game: Game, record: Record, is_resumed: Bool }
 
-fn asks_for_another(level: Level?, number: Size?, game: Game) -> Bool {
-  (level is not none and level != game.level) or (number is not none and number != game.number)
+fn asks_for_another(level: Level?, number: Size?, id: BallId) -> Bool {
+  (level is not none and level != id.level) or (number is not none and number != id.number)
 }
 
 // Returns what the file holds, and refuses options that would throw away a game in progress.
 fn load(edit file: SaveFile, options: Options) -> (Game, Record)? {
   (game, record) = try file.open()
-  if game.is_in_progress() and asks_for_another(options.level, options.ball, game) {
-    fail file.failure(:in_progress(game.id()))
+  if game.is_in_progress() and asks_for_another(options.level, options.ball, game.id) {
+    fail file.failure(:in_progress(game.id))
   }
 
   (game, record)
@@ -54,13 +54,15 @@ fn opening(level: Level?, number: Size?, take saved: (Game, Record)?) -> Opening
   }
 
   (game, record) = take saved else {
-    first = Game(level else :easy, number else dealing.random_number())
+    first = Game(dealing.choose(level else :easy, number))
     return Opening { game: first, record: Record(), is_resumed: false }
   }
 
-  if not asks_for_another(level, number, game) { return Opening { game, record, is_resumed: true } }
+  if not asks_for_another(level, number, game.id) {
+    return Opening { game, record, is_resumed: true }
+  }
 
-  fresh = Game(level else game.level, number else dealing.random_number())
+  fresh = Game(dealing.choose(level else game.id.level, number))
   Opening { game: fresh, record, is_resumed: false }
 }
 

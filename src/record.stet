@@ -84,23 +84,20 @@ pub spec fn Record.has_entered(self, earlier: Record, id: BallId, swaps: Size) -
     }
 }
 
-// The number of the ball that `next` deals to a player who is on the `current` one.
-pub fn Record.next_number(self, level: Level, current: BallId) -> Size {
-  claim @is_next(level, result, current)
+// The ball that `next` deals to a player who is on the `current` one.
+pub fn Record.next_ball(self, level: Level, current: BallId) -> BallId {
+  claim result.level == level and @is_next(result, current)
 
-  var number: Size = 1
-  loop {
-    id = BallId { level, number }
-    if id != current and not @wins.has(id) and not @skipped.has(id) { return number }
-    number += 1
-  }
+  var id = BallId(level, 1)
+  while id == current or @wins.has(id) or @skipped.has(id) { id.number += 1 }
+  id
 }
 
-// Whether this is the level's lowest ball, from 1 up, that isn't won, skipped or the current one.
-pub spec fn Record.is_next(self, level: Level, number: Size, current: BallId) -> Bool {
-  number >= 1
-    and @is_open(BallId { level, number }, current)
-    and every lower in 1..number { not @is_open(BallId { level, number: lower }, current) }
+// Whether this is its level's lowest ball, from 1 up, that isn't won, skipped or the current one.
+pub spec fn Record.is_next(self, id: BallId, current: BallId) -> Bool {
+  id.number >= 1
+    and @is_open(id, current)
+    and every lower in 1..id.number { not @is_open(BallId { ..id, number: lower }, current) }
 }
 
 spec fn Record.is_open(self, id: BallId, current: BallId) -> Bool {

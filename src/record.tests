@@ -1,4 +1,4 @@
-const first = BallId { level: :easy, number: 1 }
+const first = BallId(:easy, 1)
 
 test "fewer swaps replace more, and more never replace fewer" {
   var record = Record()
@@ -38,7 +38,7 @@ test "a ball stays skipped until it's won, and a won ball can't be skipped" {
 test "a skipped ball is passed over at its own level only" {
   var record = Record()
   record.skip(first)
-  current = BallId { level: :medium, number: 1 }
-  expect record.next_number(:easy, current) == 2
-  expect record.next_number(:hard, current) == 1
+  current = BallId(:medium, 1)
+  expect record.next_ball(:easy, current) == BallId(:easy, 2)
+  expect record.next_ball(:hard, current) == BallId(:hard, 1)
 }

@@ -32,7 +32,7 @@ pub fn encode(game: Game, record: Record) -> List<u8> {
 pub fn decode(contents: [u8]) -> (Game, Record) {
   // What `encode` wrote is never refused, and gives back the same game and record.
   claim every game: Game, record: Record {
-    if holds(contents, game, record) and game.was_dealt(dealing.deal(game.level, game.number)) {
+    if holds(contents, game, record) and game.was_dealt(dealing.deal(game.id)) {
       succeeds and identical(result.0, game) and result.1 == record
     }
   }

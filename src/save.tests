@@ -3,13 +3,13 @@ import ./helpers { pick }
 
 // Easy ball 1 after a hint and a swap, with a win on each of two other balls, and one skipped.
 fn sample() -> (Game, Record) {
-  var game = Game(:easy, 1), record = Record()
-  record.enter(BallId { level: :hard, number: 102 }, 7)
-  record.mark_hinted(BallId { level: :easy, number: 2 })
-  record.enter(BallId { level: :easy, number: 2 }, 4)
-  record.skip(BallId { level: :medium, number: 3 })
+  var game = Game(BallId(:easy, 1)), record = Record()
+  record.enter(BallId(:hard, 102), 7)
+  record.mark_hinted(BallId(:easy, 2))
+  record.enter(BallId(:easy, 2), 4)
+  record.skip(BallId(:medium, 3))
   _ = game.hint()
-  record.mark_hinted(game.id())
+  record.mark_hinted(game.id)
   game.swap(pick(2, :green))
   (game, record)
 }

@@ -34,9 +34,9 @@ pub Failure is Shown {
   fn text(self) -> LogLine {
     match @problem {
       :in_use => "{@path}: another game is using it"
-      :in_progress(BallId { level, number }) => {
+      :in_progress(id) => {
         advice: LogLine = "Leave out --level and --ball to resume it"
-        "{@path}: it has a game in progress on {level.name} {number}. {advice}"
+        "{@path}: it has a game in progress on {id.name()}. {advice}"
       }
       :changed => "{@path}: something else has changed it"
       :flawed(flaw) => "{@path}: {flaw.message}"

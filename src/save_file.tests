@@ -4,7 +4,7 @@ import ./helpers { pick }
 with Fs, Disk, FileInfo, FileControl = FakeDisk.new()
 
 fn after_swap() -> Game {
-  var game = Game(:easy, 1)
+  var game = Game(BallId(:easy, 1))
   game.swap(pick(2, :green))
   game
 }
@@ -13,7 +13,7 @@ fn after_swap() -> Game {
 fn started(path: Path = "game.sav") -> SaveFile {
   var file = SaveFile(path)
   expect file.open() is none
-  file.keep(Game(:easy, 1), Record())
+  file.keep(Game(BallId(:easy, 1)), Record())
   file
 }
 
@@ -64,7 +64,7 @@ test "a full disk leaves the last good save, and nothing else" {
 test "nothing is written if nothing has changed" {
   var file = started()
   Fs.free_bytes = 0
-  file.keep(Game(:easy, 1), Record())
+  file.keep(Game(BallId(:easy, 1)), Record())
 }
 
 test "a file that's removed during the game is made again" {
@@ -80,14 +80,14 @@ test "a file that another game has made since is never replaced" {
   var first = SaveFile("game.sav")
   expect first.open() is none
   if each(false, true) {
-    first.keep(Game(:easy, 1), Record())
+    first.keep(Game(BallId(:easy, 1)), Record())
     io.remove("game.sav")
   }
 
   var second = started()
   second.keep(after_swap(), Record())
   _ = take second
-  expect first.keep(Game(:easy, 2), Record()) fails Failure { problem: :changed, .. }
+  expect first.keep(Game(BallId(:easy, 2)), Record()) fails Failure { problem: :changed, .. }
   expect saved_swaps() == 1
 }
 
@@ -100,7 +100,7 @@ test "an identical copy that another running game has opened is left to that gam
   if each(false, true) { Fs.write_file("game.sav", []) }
   before = io.read("game.sav")
   expect first.keep(after_swap(), Record()) fails Failure { problem: :in_use, .. }
-  expect first.keep(Game(:easy, 1), Record(), is_leaving: true) fails Failure {
+  expect first.keep(Game(BallId(:easy, 1)), Record(), is_leaving: true) fails Failure {
     problem: :in_use,
     ..,
   }
@@ -141,14 +141,14 @@ test "leaving writes nothing to a file that holds the save, even a read-only cop
   file_details.chmod("game.sav", each(0o644, 0o444))
   before = io.stat("game.sav")
   Fs.free_bytes = 0
-  file.keep(Game(:easy, 1), Record(), is_leaving: true)
+  file.keep(Game(BallId(:easy, 1)), Record(), is_leaving: true)
   expect io.stat("game.sav") == before
 }
 
 test "a command that changes nothing doesn't look at the file" {
   var file = started()
   Fs.write_file("game.sav", "glue")
-  file.keep(Game(:easy, 1), Record())
+  file.keep(Game(BallId(:easy, 1)), Record())
   expect io.read_text("game.sav") == "glue"
 }
 

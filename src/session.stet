@@ -2,7 +2,7 @@
 import colors { ColorSupport }
 import ./ball { Ball, Color, Swap }
 import ./commands { Command }
-import ./dealing { Level }
+import ./dealing { BallId, Level }
 import ./diagram
 import ./game { Game }
 import ./record { Record }
@@ -78,7 +78,7 @@ pub fn Session.answer(edit self, line: Str) -> Text {
   // A win that's entered is the one on the screen, and it doesn't hide a hint.
   claim every id, win in @record.wins {
     (old @record).wins.get(id) == win
-      or (id == @game.id()
+      or (id == @game.id
         and @game.ball().is_solved()
         and win.swaps == @game.swap_count()
         and win.has_hints == @record.hinted.has(id))
@@ -86,7 +86,7 @@ pub fn Session.answer(edit self, line: Str) -> Text {
 
   // The player isn't sent back to a ball that was set aside, or left on the same one.
   claim if commands.parse(line) returns command and command is :next(_) | :skip {
-    not @record.skipped.has(@game.id()) and @game.id() != (old @game).id()
+    not @record.skipped.has(@game.id) and @game.id != (old @game).id
   }
 
   command = commands.parse(line) catch mistake { return mistake.message }
@@ -110,14 +110,14 @@ spec fn is_effect_of(command: Command, was: Game, now: Game) -> Bool {
     }
     :restart => now.has_deal_of(was) and now.history() == [was.dealt_ball()]
     :new(level, number) =>
-      is_fresh(now, level else was.level) and (number is none or number == now.number)
-    :next(level) => is_fresh(now, level else was.level)
-    :skip => is_fresh(now, was.level)
+      is_fresh(now, level else was.id.level) and (number is none or number == now.id.number)
+    :next(level) => is_fresh(now, level else was.id.level)
+    :skip => is_fresh(now, was.id.level)
   }
 }
 
 spec fn is_fresh(game: Game, level: Level) -> Bool {
-  game.level == level
+  game.id.level == level
     and game.swap_count() == 0
     and not game.ball().is_solved()
     and game.ball().is_solvable_in(level.par)
@@ -125,15 +125,13 @@ spec fn is_fresh(game: Game, level: Level) -> Bool {
 
 // Whether the command has done to the record what it should, and `next` or `skip` has gone by it.
 spec fn is_recorded(command: Command, was: Session, now: Session) -> Bool {
-  (ball, id) = (was.game.ball(), was.game.id())
+  (ball, id) = (was.game.ball(), was.game.id)
   match command {
     :swap(swap) if ball.after(swap) is some(next) and next.is_solved() =>
       now.record.has_entered(was.record, id, was.game.swap_count() + 1)
     :hint if not ball.is_solved() => now.record.has_marked(was.record, id)
-    :next(_) =>
-      identical(now.record, was.record) and was.record.is_next(now.game.level, now.game.number, id)
-    :skip => now.record.has_skipped(was.record, id)
-      and was.record.is_next(now.game.level, now.game.number, id)
+    :next(_) => identical(now.record, was.record) and was.record.is_next(now.game.id, id)
+    :skip => now.record.has_skipped(was.record, id) and was.record.is_next(now.game.id, id)
     else => identical(now.record, was.record)
   }
 }
@@ -180,11 +178,8 @@ fn Session.run(edit self, command: Command) -> Text {
       @game.restart()
       @board("Back to the ball as it was dealt.")
     }
-    :new(level, number) => @deal(level else @game.level, number else dealing.random_number())
-    :next(named) => {
-      level = named else @game.level
-      @deal(level, @record.next_number(level, @game.id()))
-    }
+    :new(level, number) => @deal(dealing.choose(level else @game.id.level, number))
+    :next(level) => @deal(@record.next_ball(level else @game.id.level, @game.id))
     :skip => @skip()
     :record => wording.record_list(@record)
     :show => @board("")
@@ -197,21 +192,21 @@ fn Session.run(edit self, command: Command) -> Text {
   }
 }
 
-fn Session.deal(edit self, level: Level, number: Size, preface: Str = "") -> Text {
-  @game = Game(level, number)
+fn Session.deal(edit self, id: BallId, preface: Str = "") -> Text {
+  @game = Game(id)
   @board("{preface}Here's a new ball.")
 }
 
 fn Session.skip(edit self) -> Text {
-  id = @game.id()
+  id = @game.id
   @record.skip(id)
-  @deal(id.level, @record.next_number(id.level, id), "Skipped {id.level.name} {id.number}. ")
+  @deal(@record.next_ball(id.level, id), "Skipped {id.name()}. ")
 }
 
 fn Session.swap(edit self, swap: Swap) -> Text {
   before = @game.ball()
   @game.swap(swap) catch reason { return wording.refusal(before, swap, reason) }
-  if @game.ball().is_solved() { @record.enter(@game.id(), @game.swap_count()) }
+  if @game.ball().is_solved() { @record.enter(@game.id, @game.swap_count()) }
   first = before.colors[swap.unit]
   @board("Swapped {first.name} and {swap.color.name} along {wording.chain(before, swap)}.")
 }
@@ -232,7 +227,7 @@ fn Session.preview_all(self, unit: Unit) -> Text {
 
 fn Session.hint(edit self) -> Text {
   hint = @game.hint() else return "The ball is already solved."
-  @record.mark_hinted(@game.id())
+  @record.mark_hinted(@game.id)
   ball = @game.ball()
   advice = "Try {shape.number_of(hint.swap.unit)} {hint.swap.color.name}."
   promise = "The ball can be solved in {hint.swaps_left.with_noun("swap", "swaps")} from here."
@@ -254,7 +249,7 @@ fn Session.board(self, news: Str, marked: [Unit] = []) -> Text {
   if not news.is_empty() { lines.push(news) }
   lines.push(@verdict())
   lines.push(
-    "Ball {@game.number}, {@game.level.name}. Swaps: {@game.swap_count()}. Par: {@game.level.par}."
+    "Ball {@game.id.number}, {@game.id.level.name}. Swaps: {@game.swap_count()}. Par: {@game.id.level.par}."
   )
   "\n{picture.join("\n")}\n\n{lines.join("\n")}"
 }
@@ -262,7 +257,7 @@ fn Session.board(self, news: Str, marked: [Unit] = []) -> Text {
 fn Session.verdict(self) -> Text {
   ball = @game.ball()
   if ball.is_solved() {
-    score = wording.score(@game.swap_count(), @game.level.par, @record.hinted.has(@game.id()))
+    score = wording.score(@game.swap_count(), @game.id.level.par, @record.hinted.has(@game.id))
     return "Solved in {score}! Type new for another ball."
   }
 

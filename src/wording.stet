@@ -87,7 +87,7 @@ pub fn record_list(record: Record) -> Text {
   var text = ""
   for id in ids.sorted_by(ball => (Int(ball.level), ball.number)) {
     best = record.wins.get(id).map(win => score(win.swaps, id.level.par, win.has_hints))
-    text.add("{id.level.name} {id.number}: {best else "skipped"}\n")
+    text.add("{id.name()}: {best else "skipped"}\n")
   }
 
   unaided = record.wins.count((_, win) => not win.has_hints)

@@ -1,5 +1,5 @@
 import random
-import ./dealing
+import ./dealing { BallId }
 import ./helpers { pick, played, solved_ball }
 
 expect chain(solved_ball(), pick(1, :yellow)) == "1R"
@@ -91,11 +91,11 @@ test "the record is listed by level and then by number, with its totals" {
   var record = Record()
   expect record_list(record) == "Balls solved: 0. Without hints: 0."
 
-  record.enter(dealing.BallId { level: :hard, number: 1 }, 7)
-  record.enter(dealing.BallId { level: :easy, number: 10 }, 3)
-  record.enter(dealing.BallId { level: :medium, number: 0 }, 5)
-  record.mark_hinted(dealing.BallId { level: :easy, number: 2 })
-  record.enter(dealing.BallId { level: :easy, number: 2 }, 4)
+  record.enter(BallId(:hard, 1), 7)
+  record.enter(BallId(:easy, 10), 3)
+  record.enter(BallId(:medium, 0), 5)
+  record.mark_hinted(BallId(:easy, 2))
+  record.enter(BallId(:easy, 2), 4)
   expect record_list(record) == """
     easy 2: 4 swaps, 1 over par, with hints
     easy 10: 3 swaps, right on par
@@ -107,10 +107,10 @@ test "the record is listed by level and then by number, with its totals" {
 
 test "skipped balls are listed among the wins, and count in neither total" {
   var record = Record()
-  record.skip(dealing.BallId { level: :hard, number: 2 })
-  record.skip(dealing.BallId { level: :easy, number: 10 })
-  record.enter(dealing.BallId { level: :easy, number: 9 }, 3)
-  record.skip(dealing.BallId { level: :easy, number: 0 })
+  record.skip(BallId(:hard, 2))
+  record.skip(BallId(:easy, 10))
+  record.enter(BallId(:easy, 9), 3)
+  record.skip(BallId(:easy, 0))
   expect record_list(record) == """
     easy 0: skipped
     easy 9: 3 swaps, right on par
