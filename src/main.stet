@@ -3,8 +3,7 @@ import cli
 import io
 import terminal
 import ./dealing { BallId, Level }
-import ./game { Game }
-import ./record { Record }
+import ./play_state { PlayState }
 import ./save_file { SaveFile }
 import ./session { Session }
 
@@ -30,59 +29,60 @@ Options is cli.Cli {
 }
 
 // How the program starts.
-data Opening { game: Game, record: Record, is_resumed: Bool }
+data Opening { state: PlayState, is_resumed: Bool }
 
 fn asks_for_another(level: Level?, number: Size?, id: BallId) -> Bool {
   (level is not none and level != id.level) or (number is not none and number != id.number)
 }
 
 // Returns what the file holds, and refuses options that would throw away a game in progress.
-fn load(edit file: SaveFile, options: Options) -> (Game, Record)? {
-  (game, record) = try file.open()
+fn load(edit file: SaveFile, options: Options) -> PlayState? {
+  state = try file.open()
+  game = state.game
   if game.is_in_progress() and asks_for_another(options.level, options.ball, game.id) {
     fail file.failure(:in_progress(game.id))
   }
 
-  (game, record)
+  state
 }
 
 // Resumes the saved game, unless the options ask for another ball.
-fn opening(level: Level?, number: Size?, take saved: (Game, Record)?) -> Opening {
+fn opening(level: Level?, number: Size?, take saved: PlayState?) -> Opening {
   // No option loses the record, and a game that's resumed is the saved one.
-  claim if old saved is some((game, record)) {
-    identical(result.record, record) and (not result.is_resumed or identical(result.game, game))
+  claim if old saved is some(was) {
+    identical(result.state.record, was.record)
+      and (not result.is_resumed or identical(result.state, was))
   }
 
-  (game, record) = take saved else {
-    first = Game(dealing.choose(level else :easy, number))
-    return Opening { game: first, record: Record(), is_resumed: false }
+  state = take saved else return Opening {
+    state: PlayState(dealing.choose(level else :easy, number)),
+    is_resumed: false,
   }
 
-  if not asks_for_another(level, number, game.id) {
-    return Opening { game, record, is_resumed: true }
-  }
+  id = state.game.id
+  if not asks_for_another(level, number, id) { return Opening { state, is_resumed: true } }
 
-  fresh = Game(dealing.choose(level else game.id.level, number))
-  Opening { game: fresh, record, is_resumed: false }
+  fresh = PlayState(dealing.choose(level else id.level, number), state.record)
+  Opening { state: fresh, is_resumed: false }
 }
 
 fn keep(edit file: SaveFile?, session: Session, is_leaving: Bool) {
   claim (file is none) == (old file is none)
   claim if file is none { SaveFile.keep never called }
   claim if succeeds and file is not none { SaveFile.keep returned _ }
-  claim before SaveFile.keep(_, game, record, leaves) {
-    identical(game, session.game) and identical(record, session.record) and leaves == is_leaving
+  claim before SaveFile.keep(_, state, leaves) {
+    identical(state, session.state) and leaves == is_leaving
   }
 
-  if edit file is some(opened) { opened.keep(session.game, session.record, is_leaving) }
+  if edit file is some(opened) { opened.keep(session.state, is_leaving) }
 }
 
 fn play(options: Options) {
   // No option throws away a game in progress: if play starts at all, it starts from that game.
-  claim before Session.new(game, _, _) {
+  claim before Session.new(state, _) {
     every SaveFile.open(_) returned saved {
-      if saved is some((was, _)) and was.swap_count() > 0 and not was.ball().is_solved() {
-        identical(game, was)
+      if saved is some(was) and was.game.swap_count() > 0 and not was.game.ball().is_solved() {
+        identical(state, was)
       }
     }
   }
@@ -121,8 +121,8 @@ fn play(options: Options) {
 
   var file = options.save.map(name => SaveFile(name.path()))
   saved = if edit file is some(named) { load(edit named, options) } else { none }
-  Opening { game, record, is_resumed } = opening(options.level, options.ball, saved)
-  var session = Session(game, terminal.palette(:output), record)
+  Opening { state, is_resumed } = opening(options.level, options.ball, saved)
+  var session = Session(state, terminal.palette(:output))
   var input = io.stdin()
   keep(edit file, session, is_leaving: false)
   io.write_stdout("{session.greeting(is_resumed)}\n")

@@ -3,49 +3,53 @@ import bytes { Bytes }
 import crc
 import ./dealing
 import ./game { Game, SavedGame }
+import ./play_state { PlayState }
 import ./record { Record }
 
 pub const signature = "Thirty Folds, Five Colors: a saved game\n"
 const checksum_size = 4
 
-data Save { game: SavedGame, record: Record }
-Save is Bytes { is_saved = true }
+data SavedPlayState { game: SavedGame, record: Record }
+SavedPlayState is Bytes { is_saved = true }
 
 pub table Flaw | message: LogLine {
   not_whole    | "it isn't a whole saved game"
   unreachable  | "legal swaps couldn't have reached its game"
 }
 
-// Whether the contents are a save of this game and this record.
-spec fn holds(contents: [u8], game: Game, record: Record) -> Bool {
-  unwrap(contents) is some(body) and any save: Save {
-    bytes.spells(body, save) and game.is_saved_as(save.game) and identical(save.record, record)
+// Whether the contents are a save of this state.
+spec fn holds(contents: [u8], state: PlayState) -> Bool {
+  unwrap(contents) is some(body) and any saved: SavedPlayState {
+    bytes.spells(body, saved)
+      and state.game.is_saved_as(saved.game)
+      and identical(saved.record, state.record)
   }
 }
 
-pub fn encode(game: Game, record: Record) -> List<u8> {
-  claim holds(result, game, record)
+pub fn encode(state: PlayState) -> List<u8> {
+  claim holds(result, state)
 
-  wrap(bytes.encode(Save { game: game.saved(), record }))
+  wrap(bytes.encode(SavedPlayState { game: state.game.saved(), record: state.record }))
 }
 
-pub fn decode(contents: [u8]) -> (Game, Record) {
+pub fn decode(contents: [u8]) -> PlayState {
   // What `encode` wrote is never refused, and gives back the same game and record.
-  claim every game: Game, record: Record {
-    if holds(contents, game, record) and game.was_dealt(dealing.deal(game.id)) {
-      succeeds and identical(result.0, game) and result.1 == record
+  claim every state: PlayState {
+    if holds(contents, state) and state.game.was_dealt(dealing.deal(state.game.id)) {
+      succeeds and identical(result.game, state.game) and result.record == state.record
     }
   }
 
   body = unwrap(contents) else fail Flaw.not_whole
-  save = bytes.try_decode<Save>(body) else fail Flaw.not_whole
-  prove every written: Save {
+  saved = bytes.try_decode<SavedPlayState>(body) else fail Flaw.not_whole
+  prove every written: SavedPlayState {
     if bytes.spells(body, written) {
-      identical(save.game, written.game) and save.record == written.record
+      identical(saved.game, written.game) and saved.record == written.record
     }
   }
 
-  (Game.restore(save.game) else fail Flaw.unreachable, save.record)
+  game = Game.restore(saved.game) else fail Flaw.unreachable
+  PlayState { game, record: saved.record }
 }
 
 fn wrap(body: [u8]) -> List<u8> {

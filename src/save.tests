@@ -2,7 +2,7 @@ import ./dealing { BallId }
 import ./helpers { pick }
 
 // Easy ball 1 after a hint and a swap, with a win on each of two other balls, and one skipped.
-fn sample() -> (Game, Record) {
+fn sample() -> PlayState {
   var game = Game(BallId(:easy, 1)), record = Record()
   record.enter(BallId(:hard, 102), 7)
   record.mark_hinted(BallId(:easy, 2))
@@ -11,18 +11,17 @@ fn sample() -> (Game, Record) {
   _ = game.hint()
   record.mark_hinted(game.id)
   game.swap(pick(2, :green))
-  (game, record)
+  PlayState { game, record }
 }
 
 test "a save reads back as the game and the record that were written" {
-  (game, record) = sample()
-  (read_game, read_record) = decode(encode(game, record))
-  expect read_game.saved() == game.saved() and read_record == record
+  written = sample()
+  restored = decode(encode(written))
+  expect restored.game.saved() == written.game.saved() and restored.record == written.record
 }
 
 test "a save that's cut short, added to or changed in any bit is refused" {
-  (game, record) = sample()
-  whole = encode(game, record)
+  whole = encode(sample())
   expect decode(whole + [0]) fails :not_whole
   for at in 0..whole.size {
     expect decode(whole[..at]) fails :not_whole
@@ -35,10 +34,10 @@ test "a save that's cut short, added to or changed in any bit is refused" {
 }
 
 test "a right checksum doesn't pass a game that belongs to another ball" {
-  (game, record) = sample()
+  PlayState { game, record } = sample()
   var saved = game.saved()
   saved.id.number = 2
-  expect decode(wrap(bytes.encode(Save { game: saved, record }))) fails :unreachable
+  expect decode(wrap(bytes.encode(SavedPlayState { game: saved, record }))) fails :unreachable
 }
 
 test "nor does it pass other bytes" (body: List<u8>) { expect decode(wrap(body)) fails :not_whole }

@@ -9,8 +9,7 @@ import system { Disk, FsError }
 import unix { FileControl }
 import ./dealing { BallId }
 import ./draft { Draft }
-import ./game { Game }
-import ./record { Record }
+import ./play_state { PlayState }
 import ./save
 
 pub type SaveFile {
@@ -53,7 +52,7 @@ pub fn SaveFile.failure(self, problem: Problem) -> Failure {
 }
 
 // Locks the file and returns what it holds, or none if there's no file yet.
-pub fn SaveFile.open(edit self) -> (Game, Record)? {
+pub fn SaveFile.open(edit self) -> PlayState? {
   {
     found = try io.stat(@path)
     if found.kind is not :file { fail @failure(:flawed(:not_whole)) }
@@ -73,19 +72,19 @@ pub fn SaveFile.open(edit self) -> (Game, Record)? {
     fail @failure(if e.reason is :busy { :in_use } else { :unopened(e.reason) })
   }
 
-  (game, record) = save.decode(@stored) catch flaw { fail @failure(:flawed(flaw)) }
+  state = save.decode(@stored) catch flaw { fail @failure(:flawed(flaw)) }
 
   // An older save spells the same game with other bytes, which mustn't count as a change.
-  @encoded = save.encode(game, record)
-  (game, record)
+  @encoded = save.encode(state)
+  state
 }
 
 // Saves the game and the record if they've changed. If they haven't, it only looks at the file when
 // the player is leaving, which is the last chance to make it again.
-pub fn SaveFile.keep(edit self, game: Game, record: Record, is_leaving: Bool = false) {
+pub fn SaveFile.keep(edit self, state: PlayState, is_leaving: Bool = false) {
   claim if succeeds and is_leaving { SaveFile.store returned _ }
 
-  contents = save.encode(game, record)
+  contents = save.encode(state)
   if contents == @encoded and not is_leaving { return }
   @store(contents) catch e {
     fail match e {

@@ -3,29 +3,31 @@ import ./helpers { pick }
 
 with Fs, Disk, FileInfo, FileControl = FakeDisk.new()
 
-fn after_swap() -> Game {
-  var game = Game(BallId(:easy, 1))
-  game.swap(pick(2, :green))
-  game
+fn as_dealt() -> PlayState { PlayState(BallId(:easy, 1)) }
+
+fn after_swap() -> PlayState {
+  var state = as_dealt()
+  state.game.swap(pick(2, :green))
+  state
 }
 
 // Opens a file that isn't there yet, and saves easy ball 1 in it.
 fn started(path: Path = "game.sav") -> SaveFile {
   var file = SaveFile(path)
   expect file.open() is none
-  file.keep(Game(BallId(:easy, 1)), Record())
+  file.keep(as_dealt())
   file
 }
 
 fn saved_swaps(path: Path = "game.sav") -> Int? {
   var file = SaveFile(path)
-  (try file.open()).0.swap_count()
+  (try file.open()).game.swap_count()
 }
 
 test "a file is in use from its first save until its game ends, and then has the last one" {
   var file = started()
   expect saved_swaps() fails Failure { problem: :in_use, .. }
-  file.keep(after_swap(), Record())
+  file.keep(after_swap())
   expect saved_swaps() fails Failure { problem: :in_use, .. }
 
   _ = take file
@@ -43,7 +45,7 @@ test "a file that has only been opened is in use too" {
 test "a link stays a link, and shares its file's lock" {
   file_details.make_symlink("game.sav", "link")
   var file = started("link")
-  file.keep(after_swap(), Record())
+  file.keep(after_swap())
   expect saved_swaps("game.sav") fails Failure { problem: :in_use, .. }
 
   _ = take file
@@ -54,7 +56,7 @@ test "a link stays a link, and shares its file's lock" {
 test "a full disk leaves the last good save, and nothing else" {
   var file = started()
   Fs.free_bytes = 0
-  expect file.keep(after_swap(), Record()) fails Failure { problem: :unsaved(:full), .. }
+  expect file.keep(after_swap()) fails Failure { problem: :unsaved(:full), .. }
 
   _ = take file
   expect saved_swaps() == 0
@@ -64,13 +66,13 @@ test "a full disk leaves the last good save, and nothing else" {
 test "nothing is written if nothing has changed" {
   var file = started()
   Fs.free_bytes = 0
-  file.keep(Game(BallId(:easy, 1)), Record())
+  file.keep(as_dealt())
 }
 
 test "a file that's removed during the game is made again" {
   var file = started()
   io.remove("game.sav")
-  file.keep(after_swap(), Record())
+  file.keep(after_swap())
 
   _ = take file
   expect saved_swaps() == 1
@@ -80,14 +82,14 @@ test "a file that another game has made since is never replaced" {
   var first = SaveFile("game.sav")
   expect first.open() is none
   if each(false, true) {
-    first.keep(Game(BallId(:easy, 1)), Record())
+    first.keep(as_dealt())
     io.remove("game.sav")
   }
 
   var second = started()
-  second.keep(after_swap(), Record())
+  second.keep(after_swap())
   _ = take second
-  expect first.keep(Game(BallId(:easy, 2)), Record()) fails Failure { problem: :changed, .. }
+  expect first.keep(PlayState(BallId(:easy, 2))) fails Failure { problem: :changed, .. }
   expect saved_swaps() == 1
 }
 
@@ -99,20 +101,17 @@ test "an identical copy that another running game has opened is left to that gam
   expect second.open() is not none
   if each(false, true) { Fs.write_file("game.sav", []) }
   before = io.read("game.sav")
-  expect first.keep(after_swap(), Record()) fails Failure { problem: :in_use, .. }
-  expect first.keep(Game(BallId(:easy, 1)), Record(), is_leaving: true) fails Failure {
-    problem: :in_use,
-    ..,
-  }
+  expect first.keep(after_swap()) fails Failure { problem: :in_use, .. }
+  expect first.keep(as_dealt(), is_leaving: true) fails Failure { problem: :in_use, .. }
 
   expect io.read("game.sav") == before
-  second.keep(after_swap(), Record())
+  second.keep(after_swap())
 }
 
 test "a game that has carried on from an identical copy keeps others out again" {
   var file = started()
   replace_with_copy()
-  file.keep(after_swap(), Record())
+  file.keep(after_swap())
   expect saved_swaps() fails Failure { problem: :in_use, .. }
 }
 
@@ -126,7 +125,7 @@ test "a folder or a pipe that has taken the name is left alone" {
   }
 
   before = io.stat("game.sav")
-  expect file.keep(after_swap(), Record()) fails Failure { problem: :changed, .. }
+  expect file.keep(after_swap()) fails Failure { problem: :changed, .. }
   expect io.stat("game.sav") == before
 }
 
@@ -141,21 +140,21 @@ test "leaving writes nothing to a file that holds the save, even a read-only cop
   file_details.chmod("game.sav", each(0o644, 0o444))
   before = io.stat("game.sav")
   Fs.free_bytes = 0
-  file.keep(Game(BallId(:easy, 1)), Record(), is_leaving: true)
+  file.keep(as_dealt(), is_leaving: true)
   expect io.stat("game.sav") == before
 }
 
 test "a command that changes nothing doesn't look at the file" {
   var file = started()
   Fs.write_file("game.sav", "glue")
-  file.keep(Game(BallId(:easy, 1)), Record())
+  file.keep(as_dealt())
   expect io.read_text("game.sav") == "glue"
 }
 
 test "a disk that can't trade two names saves too" {
   Fs.supports_swaps = false
   var file = started()
-  file.keep(after_swap(), Record())
+  file.keep(after_swap())
   expect saved_swaps() fails Failure { problem: :in_use, .. }
 
   _ = take file
@@ -166,6 +165,6 @@ test "a disk that can't trade two names saves too" {
 test "a hard link keeps the older save" {
   var file = started()
   file_details.make_hard_link("game.sav", "link")
-  file.keep(after_swap(), Record())
+  file.keep(after_swap())
   expect saved_swaps("link") == 0
 }

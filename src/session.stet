@@ -5,18 +5,17 @@ import ./commands { Command }
 import ./dealing { BallId, Level }
 import ./diagram
 import ./game { Game }
-import ./record { Record }
+import ./play_state { PlayState }
 import ./shape { Unit }
 import ./wording
 
 pub type Session {
-  pub readonly game: Game,
-  pub readonly record: Record,
+  pub readonly state: PlayState,
   palette: ColorSupport,
   pub readonly has_ended: Bool = false,
 }
   // No command loses a win, makes one worse, takes back a hint or forgets a skipped ball.
-  claim every method { @record.keeps(old @record) }
+  claim every method { @state.record.keeps(old @state.record) }
 
 const help = """
   Make every face show all five colors: Red, Green, Blue, Yellow and Purple.
@@ -49,16 +48,12 @@ const help = """
   hinted. The same option resumes them. Without it, they last until you quit.
   """
 
-pub fn Session.new(
-  take game: Game,
-  palette: ColorSupport,
-  take record: Record = Record(),
-) -> Session {
-  Session { game, record, palette }
+pub fn Session.new(take state: PlayState, palette: ColorSupport) -> Session {
+  Session { state, palette }
 }
 
 pub fn Session.greeting(self, is_resumed: Bool) -> Text {
-  claim has_diagram(result, @game.ball(), [])
+  claim has_diagram(result, @state.game.ball(), [])
 
   if is_resumed { return @board("Welcome back.") }
   @board("Make every face show all five colors. Type a unit and a color, or help.")
@@ -67,26 +62,30 @@ pub fn Session.greeting(self, is_resumed: Bool) -> Text {
 pub fn Session.answer(edit self, line: Str) -> Text {
   // A command does to the game what it says, and a mistake does nothing. Parsing is only tested.
   claim if commands.parse(line) returns command {
-    is_effect_of(command, old @game, @game) and @has_ended == (old @has_ended or command == :quit)
+    is_effect_of(command, old @state.game, @state.game)
+      and @has_ended == (old @has_ended or command == :quit)
   } else {
     identical(self, old self)
   }
 
-  claim if commands.parse(line) returns command { is_reply_to(command, old @game, @game, result) }
-  claim if commands.parse(line) returns command { is_recorded(command, old self, self) }
+  claim if commands.parse(line) returns command {
+    is_reply_to(command, old @state.game, @state.game, result)
+  }
+
+  claim if commands.parse(line) returns command { is_recorded(command, old @state, @state) }
 
   // A win that's entered is the one on the screen, and it doesn't hide a hint.
-  claim every id, win in @record.wins {
-    (old @record).wins.get(id) == win
-      or (id == @game.id
-        and @game.ball().is_solved()
-        and win.swaps == @game.swap_count()
-        and win.has_hints == @record.hinted.has(id))
+  claim every id, win in @state.record.wins {
+    (old @state.record).wins.get(id) == win
+      or (id == @state.game.id
+        and @state.game.ball().is_solved()
+        and win.swaps == @state.game.swap_count()
+        and win.has_hints == @state.record.hinted.has(id))
   }
 
   // The player isn't sent back to a ball that was set aside, or left on the same one.
   claim if commands.parse(line) returns command and command is :next(_) | :skip {
-    not @record.skipped.has(@game.id) and @game.id != (old @game).id
+    not @state.record.skipped.has(@state.game.id) and @state.game.id != (old @state.game).id
   }
 
   command = commands.parse(line) catch mistake { return mistake.message }
@@ -124,7 +123,7 @@ spec fn is_fresh(game: Game, level: Level) -> Bool {
 }
 
 // Whether the command has done to the record what it should, and `next` or `skip` has gone by it.
-spec fn is_recorded(command: Command, was: Session, now: Session) -> Bool {
+spec fn is_recorded(command: Command, was: PlayState, now: PlayState) -> Bool {
   (ball, id) = (was.game.ball(), was.game.id)
   match command {
     :swap(swap) if ball.after(swap) is some(next) and next.is_solved() =>
@@ -159,9 +158,9 @@ spec fn has_diagram(reply: Str, ball: Ball, marked: [Unit]) -> Bool {
 }
 
 fn Session.run(edit self, command: Command) -> Text {
-  claim is_reply_to(command, old @game, @game, result)
-  claim is_effect_of(command, old @game, @game)
-  claim is_recorded(command, old self, self)
+  claim is_reply_to(command, old @state.game, @state.game, result)
+  claim is_effect_of(command, old @state.game, @state.game)
+  claim is_recorded(command, old @state, @state)
   claim @has_ended == (old @has_ended or command == :quit)
 
   match command {
@@ -169,19 +168,19 @@ fn Session.run(edit self, command: Command) -> Text {
     :preview(swap) => @preview(swap)
     :preview_all(unit) => @preview_all(unit)
     :hint => @hint()
-    :undo => if @game.undo() {
+    :undo => if @state.game.undo() {
       @board("Took back a swap.")
     } else {
       "There's no swap to take back."
     }
     :restart => {
-      @game.restart()
+      @state.game.restart()
       @board("Back to the ball as it was dealt.")
     }
-    :new(level, number) => @deal(dealing.choose(level else @game.id.level, number))
-    :next(level) => @deal(@record.next_ball(level else @game.id.level, @game.id))
+    :new(level, number) => @deal(dealing.choose(level else @state.game.id.level, number))
+    :next(level) => @deal(@state.record.next_ball(level else @state.game.id.level, @state.game.id))
     :skip => @skip()
-    :record => wording.record_list(@record)
+    :record => wording.record_list(@state.record)
     :show => @board("")
     :faces => @faces()
     :help => help
@@ -193,32 +192,35 @@ fn Session.run(edit self, command: Command) -> Text {
 }
 
 fn Session.deal(edit self, id: BallId, preface: Str = "") -> Text {
-  @game = Game(id)
+  @state.game = Game(id)
   @board("{preface}Here's a new ball.")
 }
 
 fn Session.skip(edit self) -> Text {
-  id = @game.id
-  @record.skip(id)
-  @deal(@record.next_ball(id.level, id), "Skipped {id.name()}. ")
+  id = @state.game.id
+  @state.record.skip(id)
+  @deal(@state.record.next_ball(id.level, id), "Skipped {id.name()}. ")
 }
 
 fn Session.swap(edit self, swap: Swap) -> Text {
-  before = @game.ball()
-  @game.swap(swap) catch reason { return wording.refusal(before, swap, reason) }
-  if @game.ball().is_solved() { @record.enter(@game.id, @game.swap_count()) }
+  before = @state.game.ball()
+  @state.game.swap(swap) catch reason { return wording.refusal(before, swap, reason) }
+  if @state.game.ball().is_solved() {
+    @state.record.enter(@state.game.id, @state.game.swap_count())
+  }
+
   first = before.colors[swap.unit]
   @board("Swapped {first.name} and {swap.color.name} along {wording.chain(before, swap)}.")
 }
 
 fn Session.preview(self, swap: Swap) -> Text {
-  ball = @game.ball()
+  ball = @state.game.ball()
   news = wording.preview(ball, swap)
   if ball.refusal(swap) == :same_color { news } else { @board(news, marked: ball.chain(swap)) }
 }
 
 fn Session.preview_all(self, unit: Unit) -> Text {
-  ball = @game.ball()
+  ball = @state.game.ball()
   Color.all
     .filter(color => color != ball.colors[unit])
     .map(color => "{color.name.pad_start(6)}: {wording.preview(ball, Swap { unit, color })}")
@@ -226,38 +228,42 @@ fn Session.preview_all(self, unit: Unit) -> Text {
 }
 
 fn Session.hint(edit self) -> Text {
-  hint = @game.hint() else return "The ball is already solved."
-  @record.mark_hinted(@game.id)
-  ball = @game.ball()
+  hint = @state.game.hint() else return "The ball is already solved."
+  @state.record.mark_hinted(@state.game.id)
+  ball = @state.game.ball()
   advice = "Try {shape.number_of(hint.swap.unit)} {hint.swap.color.name}."
   promise = "The ball can be solved in {hint.swaps_left.with_noun("swap", "swaps")} from here."
   @board("{advice} {promise}\n{wording.preview(ball, hint.swap)}", marked: ball.chain(hint.swap))
 }
 
 fn Session.faces(self) -> Text {
-  ball = @game.ball()
+  ball = @state.game.ball()
   if ball.is_solved() { return "Every face shows all five colors." }
   ball.wrong_faces().map(face => wording.face_fault(ball, face)).join("\n")
 }
 
 // The diagram, with the news and the state of the game below it, where the player is typing.
 fn Session.board(self, news: Str, marked: [Unit] = []) -> Text {
-  claim has_diagram(result, @game.ball(), marked)
+  claim has_diagram(result, @state.game.ball(), marked)
 
-  picture = diagram.draw(@game.ball(), marked, @palette)
+  picture = diagram.draw(@state.game.ball(), marked, @palette)
   var lines = List<Text>()
   if not news.is_empty() { lines.push(news) }
   lines.push(@verdict())
   lines.push(
-    "Ball {@game.id.number}, {@game.id.level.name}. Swaps: {@game.swap_count()}. Par: {@game.id.level.par}."
+    "Ball {@state.game.id.number}, {@state.game.id.level.name}. Swaps: {@state.game.swap_count()}. Par: {@state.game.id.level.par}."
   )
   "\n{picture.join("\n")}\n\n{lines.join("\n")}"
 }
 
 fn Session.verdict(self) -> Text {
-  ball = @game.ball()
+  ball = @state.game.ball()
   if ball.is_solved() {
-    score = wording.score(@game.swap_count(), @game.id.level.par, @record.hinted.has(@game.id))
+    score = wording.score(
+      @state.game.swap_count(),
+      @state.game.id.level.par,
+      @state.record.hinted.has(@state.game.id),
+    )
     return "Solved in {score}! Type new for another ball."
   }
 

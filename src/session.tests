@@ -20,8 +20,8 @@ fn faces_after(heading: Str, reply: Str) -> List<Face> {
 fn typed(swap: Swap) -> Text { "{swap.unit + 1} {swap.color.name}" }
 
 test "the printed faces and counts agree with a plain list of balls" (turns: List<Turn>) {
-  game = Game(BallId(:easy, 1))
-  var session = Session(game, :plain), balls: List<Ball> = [game.ball()]
+  state = PlayState(BallId(:easy, 1))
+  var session = Session(state, :plain), balls: List<Ball> = [state.game.ball()]
   for turn in turns {
     ball = balls[balls.size - 1]
     wrong = modeled_wrong_faces(ball)
@@ -65,7 +65,7 @@ test "the printed faces and counts agree with a plain list of balls" (turns: Lis
 }
 
 test "the README's three swaps win, and a further one takes the win away" {
-  var session = Session(Game(BallId(:easy, 1)), :plain)
+  var session = Session(PlayState(BallId(:easy, 1)), :plain)
   expect not session.answer("2 green").contains("Solved")
   expect not session.answer("12 yellow").contains("Solved")
   expect session.answer("24 blue").contains("Solved in 3 swaps, right on par!")
@@ -74,7 +74,7 @@ test "the README's three swaps win, and a further one takes the win away" {
 }
 
 test "a hint on the dealt ball meets par, even after a detour with a hint of its own" {
-  var session = Session(Game(BallId(:hard, 278)), :plain)
+  var session = Session(PlayState(BallId(:hard, 278)), :plain)
   for line in ["28 yellow", "21 yellow", "hint", "undo", "undo"] { _ = session.answer(line) }
 
   reply = session.answer("hint")
@@ -84,7 +84,7 @@ test "a hint on the dealt ball meets par, even after a detour with a hint of its
 
 test "each printed hint previews its own swap, and counts down from par to the win" {
   level = each(dealing.Level.all)
-  var session = Session(Game(BallId(level, 42)), :plain)
+  var session = Session(PlayState(BallId(level, 42)), :plain)
   for left in reverse 1..=level.par {
     reply = session.answer("hint")
     suggestion = (reply.cut_text("Try ").1 else panic("an unsolved ball has a hint")).cut('.').0
@@ -97,7 +97,7 @@ test "each printed hint previews its own swap, and counts down from par to the w
 
 // The answer to the last of these lines, in a game that starts on easy ball 1.
 fn last_answer(lines: Str) -> Text {
-  var session = Session(Game(BallId(:easy, 1)), :plain), reply = ""
+  var session = Session(PlayState(BallId(:easy, 1)), :plain), reply = ""
   for line in lines.split(',') { reply = session.answer(line) }
   reply
 }
@@ -185,7 +185,7 @@ type Standing = skipped | won
 
 test "skip, next and record agree with a plain list of easy balls" (visits: Visits) {
   set_time_limit(120s)  // Most lines deal a ball.
-  var session = Session(Game(BallId(:easy, 1)), :plain), number = 1
+  var session = Session(PlayState(BallId(:easy, 1)), :plain), number = 1
   var standings = List<Standing?>.filled(20, none)
   for visit in visits {
     match visit {
@@ -201,7 +201,7 @@ test "skip, next and record agree with a plain list of easy balls" (visits: Visi
         number = named
       }
       :solve => {
-        var scout = copy session.game
+        var scout = copy session.state.game
         while scout.hint() is some(hint) {
           scout.swap(hint.swap)
           _ = session.answer(typed(hint.swap))
@@ -242,7 +242,7 @@ fn lines_of(play: Play, session: Session) -> Text {
   match play {
     :swap(swap) => typed(swap)
     :follow_hint => {
-      var scout = copy session.game
+      var scout = copy session.state.game
       if scout.hint() is some(hint) { "hint,{typed(hint.swap)}" } else { "hint" }
     }
     :new(is_first) => if is_first { "new 1" } else { "new 2" }
@@ -255,15 +255,14 @@ test "a session that's saved and resumed before every line answers as one that i
   plays: Plays,
 ) {
   set_time_limit(120s)  // Each line deals the ball again.
-  var stayed = Session(Game(BallId(:easy, 1)), :plain)
-  var contents = save.encode(stayed.game, stayed.record)
+  var stayed = Session(PlayState(BallId(:easy, 1)), :plain)
+  var contents = save.encode(stayed.state)
   for play in plays + [:record] {
     lines = lines_of(play, stayed)
     for line in lines.split(',') {
-      (game, record) = save.decode(contents)
-      var resumed = Session(game, :plain, record)
+      var resumed = Session(save.decode(contents), :plain)
       expect resumed.answer(line) == stayed.answer(line)
-      contents = save.encode(resumed.game, resumed.record)
+      contents = save.encode(resumed.state)
     }
   }
 }
