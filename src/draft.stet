@@ -47,7 +47,7 @@ pub fn Draft.fill(self, contents: [u8]) {
 }
 
 // Takes the name in one step. Returns false if the name had to be free, and isn't.
-pub fn Draft.publish(self) -> Bool {
+pub fn Draft.take_name_by_renaming(self) -> Bool {
   match Disk.publish(@file.handle, even_if_canceled: false, stays_open: true) {
     :done => true
     :failed(:exists) => false
@@ -60,15 +60,15 @@ pub fn Draft.publish(self) -> Bool {
 //
 // A rename would destroy whatever had arrived since the last look. So the two files trade names,
 // and trade back if the wrong thing was displaced. Only a system that can't do that gets a rename.
-pub fn Draft.replace(self, previous: io.File, expected: [u8]) -> Bool {
+pub fn Draft.take_name_by_trading(self, previous: io.File, expected: [u8]) -> Bool {
   claim before FileControl.remove_in(_, removed) {
     last Draft.has_displaced(_, removed, _, expected) returned true
   }
 
-  hidden = @hidden_name else return @publish()
+  hidden = @hidden_name else return @take_name_by_renaming()
   match FileControl.swap_in(@folder, hidden, @folder, @name) {
     :done => {}
-    :unsupported => return @publish()
+    :unsupported => return @take_name_by_renaming()
     :failed(:missing) => return false
     :failed(reason) => fail reason
   }
@@ -89,13 +89,9 @@ fn Draft.has_displaced(self, hidden: [u8], previous: io.File, expected: [u8]) ->
     :failed(reason) => fail reason
   }
 
-  if not displaced.is_same_file(file_details.metadata_of(previous)) { return false }
-  found = previous.read_all(max_bytes: expected.size) catch e {
-    if e.reason is :too_large | :changed { return false }
-    fail e
-  }
-
-  found == expected
+  displaced.is_same_file(file_details.metadata_of(previous))
+    and read_at_most(previous, expected.size) is some(found)
+    and found == expected
 }
 
 fn Draft.trade_back(self, hidden: [u8]) {
@@ -109,3 +105,11 @@ fn Draft.trade_back(self, hidden: [u8]) {
 pub fn Draft.discard(self) { _ = Disk.unlink(@file.handle) }
 
 pub fn Draft.into_file(take self) -> io.File { take @file }
+
+// Reads the whole file. Returns none if it has more than `max_bytes`, or won't stop changing.
+pub fn read_at_most(file: io.File, max_bytes: Size) -> List<u8>? {
+  file.read_all(max_bytes) catch e {
+    if e.reason is :too_large | :changed { return none }
+    fail e
+  }
+}

@@ -8,16 +8,22 @@ import io
 import system { Disk, FsError }
 import unix { FileControl }
 import ./dealing { BallId }
-import ./draft { Draft }
+import ./draft { Draft, read_at_most }
 import ./play_state { PlayState }
 import ./save
 
 pub type SaveFile {
   path: Path,
+  // the file that had that path when this game last looked
   locked: io.File? = none,
-  stored: List<u8> = [],   // the save that this game last read or wrote
-  encoded: List<u8> = [],  // that save as this version would write it
+  // the save that this game last read or wrote
+  last_save: List<u8> = [],
+  // that save as this version would write it
+  last_save_in_new_format: List<u8> = [],
 }
+
+// How much of this game's last save is in the file. Any other contents stop the game.
+type Condition = missing | cut_to(Size) | whole
 
 pub type Problem =
   | in_use
@@ -64,7 +70,7 @@ pub fn SaveFile.open(edit self) -> PlayState? {
 
     // Some other file may be huge, so it isn't read to its end.
     if file.read_exact(0, save.signature.size) == copy save.signature.bytes {
-      @stored = file.read_all()
+      @last_save = file.read_all()
     }
 
     @locked = file
@@ -72,21 +78,21 @@ pub fn SaveFile.open(edit self) -> PlayState? {
     fail @failure(if e.reason is :busy { :in_use } else { :unopened(e.reason) })
   }
 
-  state = save.decode(@stored) catch flaw { fail @failure(:flawed(flaw)) }
+  state = save.decode(@last_save) catch flaw { fail @failure(:flawed(flaw)) }
 
   // An older save spells the same game with other bytes, which mustn't count as a change.
-  @encoded = save.encode(state)
+  @last_save_in_new_format = save.encode(state)
   state
 }
 
 // Saves the game and the record if they've changed. If they haven't, it only looks at the file when
 // the player is leaving, which is the last chance to make it again.
 pub fn SaveFile.keep(edit self, state: PlayState, is_leaving: Bool = false) {
-  claim if succeeds and is_leaving { SaveFile.store returned _ }
+  claim if succeeds and is_leaving { SaveFile.write_until_confirmed returned _ }
 
-  contents = save.encode(state)
-  if contents == @encoded and not is_leaving { return }
-  @store(contents) catch e {
+  new_save = save.encode(state)
+  if new_save == @last_save_in_new_format and not is_leaving { return }
+  @write_until_confirmed(new_save) catch e {
     fail match e {
       Failure(failure) => failure
       io.Error(error) => @failure(:unsaved(error.reason))
@@ -95,75 +101,38 @@ pub fn SaveFile.keep(edit self, state: PlayState, is_leaving: Bool = false) {
   }
 }
 
-// Saves until the file is seen to hold the save, since it may be changed while the disk syncs.
-fn SaveFile.store(edit self, contents: [u8]) {
+// Writes until the file is seen to hold the new save, since it may be changed while the disk syncs.
+fn SaveFile.write_until_confirmed(edit self, new_save: [u8]) {
   claim if succeeds {
-    @encoded == contents and last SaveFile.inspect returned intact and intact == @stored.size
+    @last_save_in_new_format == new_save and last SaveFile.inspect returned :whole
   }
 
   loop {
-    intact = @inspect()
-    if intact == @stored.size and @encoded == contents { return }
-    @try_replace(contents, intact)
+    condition = @inspect()
+    if condition == :whole and @last_save_in_new_format == new_save { return }
+    @write_once(new_save, condition)
   }
 }
 
-// Returns how many bytes of this game's last save the file has, or none if there's no file. Fails
-// if it holds anything else or another game has opened it, and otherwise leaves it locked.
-fn SaveFile.inspect(edit self) -> Size? {
-  loop {
-    if @locked is some(file) and has_name(file, @path) { return @intact_size(file) }
-    newcomer = file_details.open_regular_file(@path) catch e {
-      if e.reason is :missing { return none }
-      if e.reason is :is_folder | :not_file { fail @failure(:changed) }
-      fail e
-    }
-
-    // It's read first, so that another game's save is never locked. A shared lock keeps games out
-    // too, and can be had on a file that's read-only.
-    _ = @intact_size(newcomer)
-    newcomer.lock(0s, shared: true) catch io.Error { reason: :busy, .. } { fail @failure(:in_use) }
-    @locked = newcomer
-  }
-}
-
-// Fails unless the file holds this game's last save, whole or cut short.
-fn SaveFile.intact_size(self, file: io.File) -> Size {
-  claim never uses files except [files.read]
-  claim every contents: List<u8> {
-    if succeeds and io.holds(file.name, contents) {
-      @stored.starts_with(contents) and result == contents.size
-    }
-  }
-
-  found = file.read_all(max_bytes: @stored.size) catch e {
-    if e.reason is :too_large | :changed { fail @failure(:changed) }
-    fail e
-  }
-
-  if not @stored.starts_with(found) { fail @failure(:changed) }
-  found.size
-}
-
-// Saves over what `inspect` found, or does nothing if the file has changed since.
-fn SaveFile.try_replace(edit self, contents: [u8], intact: Size?) {
-  claim before Disk.publish(_, _, _) { is_ready(contents, intact) }
-  claim before FileControl.swap_in(_, _, _, _) { is_ready(contents, intact) }
+// Writes the new save, or does nothing if the file is no longer in the `expected` condition.
+fn SaveFile.write_once(edit self, new_save: [u8], expected: Condition) {
+  claim before Disk.publish(_, _, _) { is_ready(new_save, expected) }
+  claim before FileControl.swap_in(_, _, _, _) { is_ready(new_save, expected) }
 
   target = file_details.resolve_link(@path)
-  draft = Draft(target, if intact is none { :nothing } else { :writable })
-  is_placed = {
-    draft.fill(contents)
-    @inspect() == intact and @place(draft, intact)
+  draft = Draft(target, if expected == :missing { :nothing } else { :writable })
+  has_taken_name = {
+    draft.fill(new_save)
+    @inspect() == expected and @give_name_to(draft, expected)
   } catch e {
     draft.discard()
     fail e
   }
 
-  if is_placed {
+  if has_taken_name {
     @locked = draft.into_file()
-    @stored = contents
-    @encoded = contents
+    @last_save = new_save
+    @last_save_in_new_format = new_save
   } else {
     draft.discard()
   }
@@ -172,17 +141,58 @@ fn SaveFile.try_replace(edit self, contents: [u8], intact: Size?) {
   io.sync_parent(target)
 }
 
-fn SaveFile.place(self, draft: Draft, intact: Size?) -> Bool {
-  size = intact else return draft.publish()
-  draft.replace(@locked else panic("inspect locks the file that it finds"), @stored[..size])
+// Whether the draft is locked and on the disk, and the file has been found unchanged since then.
+spec fn is_ready(new_save: [u8], expected: Condition) -> Bool {
+  io.File.lock(shared: false) returned _
+    and io.File.add(_, new_save) returned _
+    and io.File.sync returned _
+    and after io.File.sync(_) returned _ { SaveFile.inspect returned expected }
 }
 
-// Whether the draft is locked and on the disk, and the file has been found unchanged since then.
-spec fn is_ready(contents: [u8], intact: Size?) -> Bool {
-  io.File.lock(shared: false) returned _
-    and io.File.add(_, contents) returned _
-    and io.File.sync returned _
-    and after io.File.sync(_) returned _ { SaveFile.inspect returned intact }
+// Returns false if the file has changed since `inspect` found it in that condition.
+fn SaveFile.give_name_to(self, draft: Draft, condition: Condition) -> Bool {
+  proved require (@locked is none) == (condition == :missing)
+
+  previous = @locked else return draft.take_name_by_renaming()
+  size = if condition is :cut_to(remaining) { remaining } else { @last_save.size }
+  draft.take_name_by_trading(previous, @last_save[..size])
+}
+
+// Looks at the file that has the path now, and leaves it locked. Fails if it holds anything but
+// this game's last save, whole or cut short, or if another game has opened it.
+fn SaveFile.inspect(edit self) -> Condition {
+  claim if succeeds { (@locked is none) == (result == :missing) }
+
+  loop {
+    if @locked is some(file) and has_name(file, @path) { return @condition_of(file) }
+    newcomer = file_details.open_regular_file(@path) catch e {
+      if e.reason is :is_folder | :not_file { fail @failure(:changed) }
+      if e.reason is not :missing { fail e }
+      @locked = none
+      return :missing
+    }
+
+    // It's read first, so that another game's save is never locked. A shared lock keeps games out
+    // too, and can be had on a file that's read-only.
+    _ = @condition_of(newcomer)
+    newcomer.lock(0s, shared: true) catch io.Error { reason: :busy, .. } { fail @failure(:in_use) }
+    @locked = newcomer
+  }
+}
+
+// Fails unless the file holds this game's last save, whole or cut short.
+fn SaveFile.condition_of(self, file: io.File) -> Condition {
+  claim never uses files except [files.read]
+  claim every held: List<u8> {
+    if succeeds and io.holds(file.name, held) {
+      @last_save.starts_with(held)
+        and result == if held == @last_save { :whole } else { :cut_to(held.size) }
+    }
+  }
+
+  found = read_at_most(file, @last_save.size) else fail @failure(:changed)
+  if not @last_save.starts_with(found) { fail @failure(:changed) }
+  if found.size == @last_save.size { :whole } else { :cut_to(found.size) }
 }
 
 fn has_name(file: io.File, path: Path) -> Bool {
