@@ -4,6 +4,7 @@ import io
 import terminal
 import ./dealing { BallId, Level }
 import ./play_state { PlayState }
+import ./record { Record }
 import ./save_file { SaveFile }
 import ./session { Session }
 
@@ -28,42 +29,48 @@ Options is cli.Cli {
   level as "-l --level", ball as "-b --ball NUMBER", save as "-s --save FILE"
 }
 
-// How the program starts.
+fn Options.names_another_ball(self, id: BallId) -> Bool {
+  (@level is not none and @level != id.level) or (@ball is not none and @ball != id.number)
+}
+
+// How play starts.
 data Opening { state: PlayState, is_resumed: Bool }
 
-fn asks_for_another(level: Level?, number: Size?, id: BallId) -> Bool {
-  (level is not none and level != id.level) or (number is not none and number != id.number)
-}
+// The refusal of options that would throw away a game in progress.
+data GameInProgress { path: Text, id: BallId }
 
-// Returns what the file holds, and refuses options that would throw away a game in progress.
-fn load(edit file: SaveFile, options: Options) -> PlayState? {
-  state = try file.open()
-  game = state.game
-  if game.is_in_progress() and asks_for_another(options.level, options.ball, game.id) {
-    fail file.failure(:in_progress(game.id))
+GameInProgress is Shown {
+  fn text(self) -> LogLine {
+    advice: LogLine = "Leave out --level and --ball to resume it"
+    "{@path}: it has a game in progress on {@id.name()}. {advice}"
   }
-
-  state
 }
 
-// Resumes the saved game, unless the options ask for another ball.
-fn opening(level: Level?, number: Size?, take saved: PlayState?) -> Opening {
+// Opens the file, and decides whether to resume its game, start afresh or refuse the options.
+fn choose_opening(options: Options, edit file: SaveFile?) -> Opening {
   // No option loses the record, and a game that's resumed is the saved one.
-  claim if old saved is some(was) {
-    identical(result.state.record, was.record)
-      and (not result.is_resumed or identical(result.state, was))
+  claim every SaveFile.open(_) returned saved {
+    if succeeds and saved is some(was) {
+      identical(result.state.record, was.record)
+        and (not result.is_resumed or identical(result.state, was))
+    }
   }
 
-  state = take saved else return Opening {
-    state: PlayState(dealing.choose(level else :easy, number)),
-    is_resumed: false,
-  }
+  edit named = file else return fresh_opening(options)
+  saved = named.open() else return fresh_opening(options)
+  id = saved.game.id
+  if not options.names_another_ball(id) { return Opening { state: saved, is_resumed: true } }
+  if saved.game.is_in_progress() { fail GameInProgress { path: named.path.display(), id } }
+  fresh_opening(options, default_level: id.level, record: saved.record)
+}
 
-  id = state.game.id
-  if not asks_for_another(level, number, id) { return Opening { state, is_resumed: true } }
-
-  fresh = PlayState(dealing.choose(level else id.level, number), state.record)
-  Opening { state: fresh, is_resumed: false }
+fn fresh_opening(
+  options: Options,
+  default_level: Level = :easy,
+  take record: Record = Record(),
+) -> Opening {
+  id = dealing.choose(options.level else default_level, options.ball)
+  Opening { state: PlayState(id, record), is_resumed: false }
 }
 
 fn keep(edit file: SaveFile?, session: Session, is_leaving: Bool) {
@@ -120,8 +127,7 @@ fn play(options: Options) {
   claim if succeeds { last keep(_, _, is_leaving) returned _ and is_leaving }
 
   var file = options.save.map(name => SaveFile(name.path()))
-  saved = if edit file is some(named) { load(edit named, options) } else { none }
-  Opening { state, is_resumed } = opening(options.level, options.ball, saved)
+  Opening { state, is_resumed } = choose_opening(options, edit file)
   var session = Session(state, terminal.palette(:output))
   var input = io.stdin()
   keep(edit file, session, is_leaving: false)

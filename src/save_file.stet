@@ -7,13 +7,12 @@ import file_details
 import io
 import system { Disk, FsError }
 import unix { FileControl }
-import ./dealing { BallId }
 import ./draft { Draft, read_at_most }
 import ./play_state { PlayState }
 import ./save
 
 pub type SaveFile {
-  path: Path,
+  pub readonly path: Path,
   // the file that had that path when this game last looked
   locked: io.File? = none,
   // the save that this game last read or wrote
@@ -25,13 +24,7 @@ pub type SaveFile {
 // How much of this game's last save is in the file. Any other contents stop the game.
 type Condition = missing | cut_to(Size) | whole
 
-pub type Problem =
-  | in_use
-  | in_progress(BallId)
-  | changed
-  | flawed(save.Flaw)
-  | unopened(FsError)
-  | unsaved(FsError)
+pub type Problem = in_use | changed | flawed(save.Flaw) | unopened(FsError) | unsaved(FsError)
 
 pub data Failure { path: Text, problem: Problem }
 
@@ -39,10 +32,6 @@ pub Failure is Shown {
   fn text(self) -> LogLine {
     match @problem {
       :in_use => "{@path}: another game is using it"
-      :in_progress(id) => {
-        advice: LogLine = "Leave out --level and --ball to resume it"
-        "{@path}: it has a game in progress on {id.name()}. {advice}"
-      }
       :changed => "{@path}: something else has changed it"
       :flawed(flaw) => "{@path}: {flaw.message}"
       :unopened(reason) => "{@path}: can't open it: {reason}"
@@ -53,7 +42,7 @@ pub Failure is Shown {
 
 pub fn SaveFile.new(take path: Path) -> SaveFile { SaveFile { path } }
 
-pub fn SaveFile.failure(self, problem: Problem) -> Failure {
+fn SaveFile.failure(self, problem: Problem) -> Failure {
   Failure { path: @path.display(), problem }
 }
 

@@ -1,4 +1,5 @@
 import system { FakeDisk }
+import ./dealing { BallId }
 import ./helpers { pick }
 
 with Fs, Disk, FileInfo, FileControl = FakeDisk.new()
