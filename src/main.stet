@@ -73,17 +73,6 @@ fn fresh_opening(
   Opening { state: PlayState(id, record), is_resumed: false }
 }
 
-fn keep(edit file: SaveFile?, session: Session, is_leaving: Bool) {
-  claim (file is none) == (old file is none)
-  claim if file is none { SaveFile.keep never called }
-  claim if succeeds and file is not none { SaveFile.keep returned _ }
-  claim before SaveFile.keep(_, state, leaves) {
-    identical(state, session.state) and leaves == is_leaving
-  }
-
-  if edit file is some(opened) { opened.keep(session.state, is_leaving) }
-}
-
 fn play(options: Options) {
   // No option throws away a game in progress: if play starts at all, it starts from that game.
   claim before Session.new(state, _) {
@@ -114,31 +103,61 @@ fn play(options: Options) {
       and last io.write_stdout returned _
   }
 
-  // With a file, nothing is printed until the session has been saved as it is after that answer.
-  claim before keep(_, _, _) {
-    keep.calls.size == Session.answer.calls.size or last io.Reader.read_line returned none
-  }
+  // What's saved is the session as it is after its latest answer.
+  claim before SaveFile.save_if_changed(_, state) { options.save is not none and is_current(state) }
+  claim before SaveFile.ensure_saved(_, state) { options.save is not none and is_current(state) }
 
+  // With a file, the greeting and each answer are printed only once their own save has succeeded.
+  claim before SaveFile.save_if_changed(_, _) { save_count() == Session.answer.calls.size }
   claim before io.write_stdout(_) {
-    keep.calls.size == 1 + Session.answer.calls.size and last keep returned _
+    options.save is none
+      or (save_count() == 1 + Session.answer.calls.size and not has_failed_save())
   }
 
-  // However play ends well, its last save was one that looks at the file.
-  claim if succeeds { last keep(_, _, is_leaving) returned _ and is_leaving }
+  // Play ends well only with a last save that looks at the file. After quit, that's the save for
+  // its answer. At the end of the input, it's one more than the greeting and the answers had.
+  claim before Session.answer(_, _) { SaveFile.ensure_saved never called }
+  claim before SaveFile.save_if_changed(_, _) { SaveFile.ensure_saved never called }
+  claim before SaveFile.ensure_saved(_, _) {
+    save_count() == Session.answer.calls.size or last io.Reader.read_line returned none
+  }
+
+  claim if succeeds and options.save is not none { last SaveFile.ensure_saved returned _ }
 
   var file = options.save.map(name => SaveFile(name.path()))
   Opening { state, is_resumed } = choose_opening(options, edit file)
   var session = Session(state, terminal.palette(:output))
-  var input = io.stdin()
-  keep(edit file, session, is_leaving: false)
-  io.write_stdout("{session.greeting(is_resumed)}\n")
-  while not session.has_ended and input.read_line() is some(line) {
-    reply = session.answer(line.utf8_lossy())
-    keep(edit file, session, is_leaving: session.has_ended)
+  var input = io.stdin(), reply = session.greeting(is_resumed)
+  while not session.has_ended {
+    invariant (file is none) == (options.save is none)
+    invariant file is none or save_count() == Session.answer.calls.size
+
+    if edit file is some(opened) { opened.save_if_changed(session.state) }
     io.write_stdout("{reply}\n")
+    line = input.read_line() else break
+    reply = session.answer(line.utf8_lossy())
   }
 
-  if not session.has_ended { keep(edit file, session, is_leaving: true) }
+  // Leaving is the last chance to make the file again, so the answer to quit waits for that.
+  if edit file is some(opened) { opened.ensure_saved(session.state) }
+  if session.has_ended { io.write_stdout("{reply}\n") }
+}
+
+// Whether this is the session's state after its latest answer, or else at its start.
+spec fn is_current(state: PlayState) -> Bool {
+  if Session.answer called {
+    last Session.answer(answered, _) returned _ and identical(state, answered.state)
+  } else {
+    last Session.new returned started and identical(state, started.state)
+  }
+}
+
+spec fn save_count() -> Int {
+  SaveFile.save_if_changed.calls.size + SaveFile.ensure_saved.calls.size
+}
+
+spec fn has_failed_save() -> Bool {
+  SaveFile.save_if_changed failed or SaveFile.ensure_saved failed
 }
 
 fn main() -> u8 {

@@ -74,20 +74,17 @@ pub fn SaveFile.open(edit self) -> PlayState? {
   state
 }
 
-// Saves the game and the record if they've changed. If they haven't, it only looks at the file when
-// the player is leaving, which is the last chance to make it again.
-pub fn SaveFile.keep(edit self, state: PlayState, is_leaving: Bool = false) {
-  claim if succeeds and is_leaving { SaveFile.write_until_confirmed returned _ }
-
+// If the state hasn't changed, this doesn't even look at the file.
+pub fn SaveFile.save_if_changed(edit self, state: PlayState) {
   new_save = save.encode(state)
-  if new_save == @last_save_in_new_format and not is_leaving { return }
-  @write_until_confirmed(new_save) catch e {
-    fail match e {
-      Failure(failure) => failure
-      io.Error(error) => @failure(:unsaved(error.reason))
-      FsError(reason) => @failure(:unsaved(reason))
-    }
-  }
+  if new_save != @last_save_in_new_format { @write_until_confirmed(new_save) }
+}
+
+// Looks at the file even if the state hasn't changed, and makes it again if it's missing or cut.
+pub fn SaveFile.ensure_saved(edit self, state: PlayState) {
+  claim if succeeds { SaveFile.write_until_confirmed returned _ }
+
+  @write_until_confirmed(save.encode(state))
 }
 
 // Writes until the file is seen to hold the new save, since it may be changed while the disk syncs.
@@ -96,10 +93,18 @@ fn SaveFile.write_until_confirmed(edit self, new_save: [u8]) {
     @last_save_in_new_format == new_save and last SaveFile.inspect returned :whole
   }
 
-  loop {
-    condition = @inspect()
-    if condition == :whole and @last_save_in_new_format == new_save { return }
-    @write_once(new_save, condition)
+  {
+    loop {
+      condition = @inspect()
+      if condition == :whole and @last_save_in_new_format == new_save { return }
+      @write_once(new_save, condition)
+    }
+  } catch e {
+    fail match e {
+      Failure(failure) => failure
+      io.Error(error) => @failure(:unsaved(error.reason))
+      FsError(reason) => @failure(:unsaved(reason))
+    }
   }
 }
 

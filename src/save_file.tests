@@ -16,7 +16,7 @@ fn after_swap() -> PlayState {
 fn started(path: Path = "game.sav") -> SaveFile {
   var file = SaveFile(path)
   expect file.open() is none
-  file.keep(as_dealt())
+  file.save_if_changed(as_dealt())
   file
 }
 
@@ -28,7 +28,7 @@ fn saved_swaps(path: Path = "game.sav") -> Int? {
 test "a file is in use from its first save until its game ends, and then has the last one" {
   var file = started()
   expect saved_swaps() fails Failure { problem: :in_use, .. }
-  file.keep(after_swap())
+  file.save_if_changed(after_swap())
   expect saved_swaps() fails Failure { problem: :in_use, .. }
 
   _ = take file
@@ -46,7 +46,7 @@ test "a file that has only been opened is in use too" {
 test "a link stays a link, and shares its file's lock" {
   file_details.make_symlink("game.sav", "link")
   var file = started("link")
-  file.keep(after_swap())
+  file.save_if_changed(after_swap())
   expect saved_swaps("game.sav") fails Failure { problem: :in_use, .. }
 
   _ = take file
@@ -57,7 +57,7 @@ test "a link stays a link, and shares its file's lock" {
 test "a full disk leaves the last good save, and nothing else" {
   var file = started()
   Fs.free_bytes = 0
-  expect file.keep(after_swap()) fails Failure { problem: :unsaved(:full), .. }
+  expect file.save_if_changed(after_swap()) fails Failure { problem: :unsaved(:full), .. }
 
   _ = take file
   expect saved_swaps() == 0
@@ -67,13 +67,13 @@ test "a full disk leaves the last good save, and nothing else" {
 test "nothing is written if nothing has changed" {
   var file = started()
   Fs.free_bytes = 0
-  file.keep(as_dealt())
+  file.save_if_changed(as_dealt())
 }
 
 test "a file that's removed during the game is made again" {
   var file = started()
   io.remove("game.sav")
-  file.keep(after_swap())
+  file.save_if_changed(after_swap())
 
   _ = take file
   expect saved_swaps() == 1
@@ -83,14 +83,14 @@ test "a file that another game has made since is never replaced" {
   var first = SaveFile("game.sav")
   expect first.open() is none
   if each(false, true) {
-    first.keep(as_dealt())
+    first.save_if_changed(as_dealt())
     io.remove("game.sav")
   }
 
   var second = started()
-  second.keep(after_swap())
+  second.save_if_changed(after_swap())
   _ = take second
-  expect first.keep(PlayState(BallId(:easy, 2))) fails Failure { problem: :changed, .. }
+  expect first.save_if_changed(PlayState(BallId(:easy, 2))) fails Failure { problem: :changed, .. }
   expect saved_swaps() == 1
 }
 
@@ -102,17 +102,17 @@ test "an identical copy that another running game has opened is left to that gam
   expect second.open() is not none
   if each(false, true) { Fs.write_file("game.sav", []) }
   before = io.read("game.sav")
-  expect first.keep(after_swap()) fails Failure { problem: :in_use, .. }
-  expect first.keep(as_dealt(), is_leaving: true) fails Failure { problem: :in_use, .. }
+  expect first.save_if_changed(after_swap()) fails Failure { problem: :in_use, .. }
+  expect first.ensure_saved(as_dealt()) fails Failure { problem: :in_use, .. }
 
   expect io.read("game.sav") == before
-  second.keep(after_swap())
+  second.save_if_changed(after_swap())
 }
 
 test "a game that has carried on from an identical copy keeps others out again" {
   var file = started()
   replace_with_copy()
-  file.keep(after_swap())
+  file.save_if_changed(after_swap())
   expect saved_swaps() fails Failure { problem: :in_use, .. }
 }
 
@@ -126,7 +126,7 @@ test "a folder or a pipe that has taken the name is left alone" {
   }
 
   before = io.stat("game.sav")
-  expect file.keep(after_swap()) fails Failure { problem: :changed, .. }
+  expect file.save_if_changed(after_swap()) fails Failure { problem: :changed, .. }
   expect io.stat("game.sav") == before
 }
 
@@ -141,21 +141,21 @@ test "leaving writes nothing to a file that holds the save, even a read-only cop
   file_details.chmod("game.sav", each(0o644, 0o444))
   before = io.stat("game.sav")
   Fs.free_bytes = 0
-  file.keep(as_dealt(), is_leaving: true)
+  file.ensure_saved(as_dealt())
   expect io.stat("game.sav") == before
 }
 
 test "a command that changes nothing doesn't look at the file" {
   var file = started()
   Fs.write_file("game.sav", "glue")
-  file.keep(as_dealt())
+  file.save_if_changed(as_dealt())
   expect io.read_text("game.sav") == "glue"
 }
 
 test "a disk that can't trade two names saves too" {
   Fs.supports_swaps = false
   var file = started()
-  file.keep(after_swap())
+  file.save_if_changed(after_swap())
   expect saved_swaps() fails Failure { problem: :in_use, .. }
 
   _ = take file
@@ -166,6 +166,6 @@ test "a disk that can't trade two names saves too" {
 test "a hard link keeps the older save" {
   var file = started()
   file_details.make_hard_link("game.sav", "link")
-  file.keep(after_swap())
+  file.save_if_changed(after_swap())
   expect saved_swaps("link") == 0
 }
