@@ -12,7 +12,7 @@ pub type Game {
   pub readonly id: BallId,
   dealt: Scramble,
   current: Scramble,
-  promised: List<Scramble>,    // the solutions behind par and each hint so far
+  hints: List<Scramble> = [],  // the solution behind each hint so far
   reversals: List<Swap> = [],  // for each of the player's swaps, the one that takes it back
   // the ball before each of those swaps
   pub readonly earlier: ProofOnly<List<Ball>> = proof_only([]),
@@ -20,33 +20,35 @@ pub type Game {
   // However the game goes, the glued units keep the colors that they were dealt with.
   claim @current.ball().keeps_glue_of(@dealt.ball())
   // The reversals lead back through the earlier balls, to the one that was dealt.
-  claim @reversals.size == @earlier.size
-  claim ball_at(@earlier, @current.ball(), 0) == @dealt.ball()
-  claim every at in 0..@earlier.size {
-    ball_at(@earlier, @current.ball(), at + 1).after(@reversals[at]) == @earlier[at]
-  }
+  claim retraces(@reversals, @earlier, @current.ball(), @dealt.ball())
   // Nothing that the player does changes which ball was dealt.
   claim every method { @has_deal_of(old self) }
-  // Par is the first promise, and no promise is ever dropped.
-  claim @promised.size > 0 and @promised[0].solves(@dealt.ball(), @id.level.par)
-  claim @promised[0] == @dealt
-  claim every method { @promised.starts_with(old @promised) }
+  // The dealt ball's solution meets par, and no hint's solution is ever dropped.
+  claim @dealt.solves(@dealt.ball(), @id.level.par)
+  claim every method { @hints.starts_with(old @hints) }
+
+// Whether the reversals, last first, lead from `current` through the earlier balls to `first`.
+spec fn retraces(reversals: [Swap], earlier: [Ball], current: Ball, first: Ball) -> Bool {
+  reversals.size == earlier.size
+    and ball_in_history(earlier, current, 0) == first
+    and every at in 0..earlier.size {
+      ball_in_history(earlier, current, at + 1).after(reversals[at]) == earlier[at]
+    }
+}
 
 // The ball after the player's first `count` swaps.
-spec fn ball_at(earlier: [Ball], current: Ball, count: Int) -> Ball {
+spec fn ball_in_history(earlier: [Ball], current: Ball, count: Int) -> Ball {
   if 0 <= count < earlier.size { earlier[count] } else { current }
 }
 
 pub fn Game.new(id: BallId) -> Game {
   claim not result.ball().is_solved() and result.swap_count() == 0
-  claim result.id == id
-  claim result.ball() == dealing.deal(id).ball() and result.dealt_ball() == result.ball()
-  claim result.ball().is_solvable_in(id.level.par)
-  claim result.was_dealt(dealing.deal(id))
+  claim result.id == id and result.was_dealt(dealing.deal(id))
+  claim result.ball() == result.dealt_ball() and result.ball().is_solvable_in(id.level.par)
 
   dealt = dealing.deal(id)
   proof dealt.is_solvable()
-  Game { id, dealt, current: dealt, promised: [dealt] }
+  Game { id, dealt, current: dealt }
 }
 
 pub fn Game.ball(self) -> Ball { @current.ball() }
@@ -87,9 +89,7 @@ pub fn Game.swap(edit self, swap: Swap) {
   }
 
   // Making the suggested swap takes one off what the next hint may promise.
-  claim if (old self).suggested_swap() == swap {
-    @promised_swaps() == (old self).promised_swaps() - 1
-  }
+  claim if (old self).suggested_swap() == swap { @swaps_left() == (old self).swaps_left() - 1 }
 
   before = @ball()
   if before.refusal(swap) is some(refusal) { fail refusal }
@@ -127,7 +127,7 @@ pub data Hint { swap: Swap, swaps_left: Size }
 
 // The first swap and the length of the solution that the game holds.
 pub spec fn Game.suggested_swap(self) -> Swap? { @current.way_back() }
-pub spec fn Game.promised_swaps(self) -> Int { @current.size() }
+pub spec fn Game.swaps_left(self) -> Int { @current.size() }
 
 // The game keeps its solution until it has a shorter one, so following hints can't go in circles.
 // If the search finds nothing, that solution begins by retracing the player's swaps.
@@ -142,28 +142,28 @@ pub fn Game.hint(edit self) -> Hint? {
   }
 
   // Asking never raises the promise, and `swap` claims that following the hint lowers it.
-  claim @promised_swaps() <= (old self).promised_swaps()
+  claim @swaps_left() <= (old self).swaps_left()
   claim if result is some(hint) {
-    @suggested_swap() == hint.swap and @promised_swaps() == hint.swaps_left
+    @suggested_swap() == hint.swap and @swaps_left() == hint.swaps_left
   }
 
   // However the player comes back to a ball, its hint is no worse than par or an earlier hint was.
   claim if result is some(hint) and @ball() == @dealt_ball() { hint.swaps_left <= @id.level.par }
   claim if result is some(hint) {
-    every solution in old @promised { not solution.beats(@ball(), hint.swaps_left) }
+    not @dealt.beats(@ball(), hint.swaps_left)
+      and every solution in old @hints { not solution.beats(@ball(), hint.swaps_left) }
   }
 
-  claim if result is some(hint) {
-    @promised[@promised.size - 1].solves(@ball(), hint.swaps_left)
-  }
+  claim if result is some(hint) { @hints[@hints.size - 1].solves(@ball(), hint.swaps_left) }
 
   if @ball().is_solved() { return none }
-  @current.shorten_by(@promised)
+  @current.shorten_by([@dealt])
+  @current.shorten_by(@hints)
   if solver.solve(@ball(), min(@current.size() - 1, max_hint_search)) is some(shorter) {
     @current = shorter
   }
 
-  @promised.push(@current)
+  @hints.push(@current)
   Hint { swap: try @current.way_back(), swaps_left: @current.size() }
 }
 
@@ -179,8 +179,8 @@ pub spec fn Game.is_saved_as(self, saved: SavedGame) -> Bool {
   saved.id == @id
     and saved.reversals == @reversals
     and @current.is_saved_as(saved.current)
-    and saved.hints.size == @promised.size - 1
-    and every at, hint in saved.hints { @promised[at + 1].is_saved_as(hint) }
+    and saved.hints.size == @hints.size
+    and every at, hint in saved.hints { @hints[at].is_saved_as(hint) }
 }
 
 pub spec fn Game.was_dealt(self, scramble: Scramble) -> Bool { @dealt == scramble }
@@ -188,7 +188,7 @@ pub spec fn Game.was_dealt(self, scramble: Scramble) -> Bool { @dealt == scrambl
 pub fn Game.saved(self) -> SavedGame {
   claim @is_saved_as(result)
 
-  hints = @promised[1..].map(solution => solution.saved())
+  hints = @hints.map(solution => solution.saved())
   SavedGame { id: @id, reversals: @reversals, current: @current.saved(), hints }
 }
 
@@ -208,34 +208,56 @@ pub fn Game.restore(saved: SavedGame) -> Game? {
 
   dealt = dealing.deal(saved.id)
   current = try Scramble.restore(saved.current)
-  var promised: List<Scramble> = [dealt]
-  for done, hint in saved.hints {
-    invariant promised.size == done + 1 and promised[0] == dealt
-    invariant every original: Game {
-      if original.is_saved_as(saved) and original.was_dealt(dealt) {
-        promised == original.promised[..done + 1]
-      }
-    }
+  hints = try restore_hints(saved)
+  (first, earlier) = try retrace(saved, current.ball())
+  if first != dealt.ball() { return none }
+  Game { id: saved.id, dealt, current, hints, reversals: saved.reversals, earlier }
+}
 
-    promised.push(try Scramble.restore(hint))
+// Rebuilds the solution behind each hint, or returns none if one of them isn't a solution.
+fn restore_hints(saved: SavedGame) -> List<Scramble>? {
+  claim every original: Game {
+    if original.is_saved_as(saved) { result == original.hints }
   }
 
-  var ball = current.ball(), earlier: ProofOnly<List<Ball>> = proof_only([])
-  for left, reversal in reverse saved.reversals {
-    invariant earlier.size == saved.reversals.size - left
-    invariant ball == ball_at(earlier, current.ball(), 0) and current.ball().keeps_glue_of(ball)
-    invariant every at in 0..earlier.size {
-      ball_at(earlier, current.ball(), at + 1).after(saved.reversals[left + at]) == earlier[at]
+  var hints = List<Scramble>()
+  for done, hint in saved.hints {
+    invariant every original: Game {
+      if original.is_saved_as(saved) { hints == original.hints[..done] }
     }
 
+    hints.push(try Scramble.restore(hint))
+  }
+
+  hints
+}
+
+// Takes back each of the player's swaps from the `current` ball. Returns the ball that this ends on
+// and the ball before each swap, or none if a swap isn't legal.
+fn retrace(saved: SavedGame, current: Ball) -> (Ball, ProofOnly<List<Ball>>)? {
+  claim if result is some((first, earlier)) {
+    retraces(saved.reversals, earlier, current, first) and current.keeps_glue_of(first)
+  }
+
+  claim every original: Game {
+    if original.is_saved_as(saved) and original.ball() == current {
+      result is some((_, earlier)) and earlier == original.earlier
+    }
+  }
+
+  var ball = current, earlier: ProofOnly<List<Ball>> = proof_only([])
+  for left, reversal in reverse saved.reversals {
+    invariant retraces(saved.reversals[left..], earlier, current, ball)
+      and current.keeps_glue_of(ball)
     invariant every original: Game {
-      if original.is_saved_as(saved) { earlier == original.earlier[left..] }
+      if original.is_saved_as(saved) and original.ball() == current {
+        earlier == original.earlier[left..]
+      }
     }
 
     ball = try ball.after(reversal)
     earlier = proof_only([ball] + earlier)
   }
 
-  if ball != dealt.ball() { return none }
-  Game { id: saved.id, dealt, current, promised, reversals: saved.reversals, earlier }
+  (ball, earlier)
 }

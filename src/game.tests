@@ -74,7 +74,7 @@ test "a saved game is restored with its swaps and all the solutions behind its h
   restored = Game.restore(game.saved()) else panic("a game that was played can be restored")
   expect restored.id == game.id and restored.reversals == game.reversals
   expect restored.dealt == game.dealt and restored.current == game.current
-  expect restored.promised == game.promised
+  expect restored.hints == game.hints
 }
 
 test "a game that legal swaps couldn't have reached isn't restored" {
