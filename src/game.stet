@@ -1,12 +1,10 @@
 // One puzzle as it's being played.
+part game/hints, game/restoring
+
 import ./ball { Ball, Swap }
 import ./dealing { BallId }
 import ./scramble { SavedScramble, Scramble }
 import ./solver
-
-// This bounds the time that a hint takes. The search usually solves even a well-mixed ball in 15
-// swaps.
-const max_hint_search = 30
 
 pub type Game {
   pub readonly id: BallId,
@@ -120,144 +118,4 @@ pub fn Game.restart(edit self) {
   @current = @dealt
   @reversals.clear()
   @earlier = proof_only([])
-}
-
-// The first swap of a way to solve the ball, and how many swaps that way has.
-pub data Hint { swap: Swap, swaps_left: Size }
-
-// The first swap and the length of the solution that the game holds.
-pub spec fn Game.suggested_swap(self) -> Swap? { @current.way_back() }
-pub spec fn Game.swaps_left(self) -> Int { @current.size() }
-
-// The game keeps its solution until it has a shorter one, so following hints can't go in circles.
-// If the search finds nothing, that solution begins by retracing the player's swaps.
-pub fn Game.hint(edit self) -> Hint? {
-  claim @ball() == (old self).ball() and @swap_count() == (old self).swap_count()
-  claim @earlier == old @earlier
-  claim (result is none) == @ball().is_solved()
-
-  // The hint's swap begins a solution that has just as many swaps as it promises.
-  claim if result is some(hint) {
-    @ball().after(hint.swap) is some(next) and next.is_solvable_in(hint.swaps_left - 1)
-  }
-
-  // Asking never raises the promise, and `swap` claims that following the hint lowers it.
-  claim @swaps_left() <= (old self).swaps_left()
-  claim if result is some(hint) {
-    @suggested_swap() == hint.swap and @swaps_left() == hint.swaps_left
-  }
-
-  // However the player comes back to a ball, its hint is no worse than par or an earlier hint was.
-  claim if result is some(hint) and @ball() == @dealt_ball() { hint.swaps_left <= @id.level.par }
-  claim if result is some(hint) {
-    not @dealt.beats(@ball(), hint.swaps_left)
-      and every solution in old @hints { not solution.beats(@ball(), hint.swaps_left) }
-  }
-
-  claim if result is some(hint) { @hints[@hints.size - 1].solves(@ball(), hint.swaps_left) }
-
-  if @ball().is_solved() { return none }
-  @current.shorten_by([@dealt])
-  @current.shorten_by(@hints)
-  if solver.solve(@ball(), min(@current.size() - 1, max_hint_search)) is some(shorter) {
-    @current = shorter
-  }
-
-  @hints.push(@current)
-  Hint { swap: try @current.way_back(), swaps_left: @current.size() }
-}
-
-// A game as it's saved. It has the solutions that the game holds, since later hints depend on them.
-pub data SavedGame {
-  id: BallId,
-  reversals: List<Swap>,
-  current: SavedScramble,
-  hints: List<SavedScramble>,
-}
-
-pub spec fn Game.is_saved_as(self, saved: SavedGame) -> Bool {
-  saved.id == @id
-    and saved.reversals == @reversals
-    and @current.is_saved_as(saved.current)
-    and saved.hints.size == @hints.size
-    and every at, hint in saved.hints { @hints[at].is_saved_as(hint) }
-}
-
-pub spec fn Game.was_dealt(self, scramble: Scramble) -> Bool { @dealt == scramble }
-
-pub fn Game.saved(self) -> SavedGame {
-  claim @is_saved_as(result)
-
-  hints = @hints.map(solution => solution.saved())
-  SavedGame { id: @id, reversals: @reversals, current: @current.saved(), hints }
-}
-
-// Returns none unless legal swaps lead from the numbered ball to the saved one.
-pub fn Game.restore(saved: SavedGame) -> Game? {
-  // The type's claims say that the swaps lead back to the dealt ball, and this says which that is.
-  claim if result is some(game) {
-    game.id == saved.id and game.was_dealt(dealing.deal(game.id))
-  }
-
-  // A game that was saved is never refused, and comes back the same in every part.
-  claim every original: Game {
-    if original.is_saved_as(saved) and original.was_dealt(dealing.deal(saved.id)) {
-      result is some(game) and identical(game, original)
-    }
-  }
-
-  dealt = dealing.deal(saved.id)
-  current = try Scramble.restore(saved.current)
-  hints = try restore_hints(saved)
-  (first, earlier) = try retrace(saved, current.ball())
-  if first != dealt.ball() { return none }
-  Game { id: saved.id, dealt, current, hints, reversals: saved.reversals, earlier }
-}
-
-// Rebuilds the solution behind each hint, or returns none if one of them isn't a solution.
-fn restore_hints(saved: SavedGame) -> List<Scramble>? {
-  claim every original: Game {
-    if original.is_saved_as(saved) { result == original.hints }
-  }
-
-  var hints = List<Scramble>()
-  for done, hint in saved.hints {
-    invariant every original: Game {
-      if original.is_saved_as(saved) { hints == original.hints[..done] }
-    }
-
-    hints.push(try Scramble.restore(hint))
-  }
-
-  hints
-}
-
-// Takes back each of the player's swaps from the `current` ball. Returns the ball that this ends on
-// and the ball before each swap, or none if a swap isn't legal.
-fn retrace(saved: SavedGame, current: Ball) -> (Ball, ProofOnly<List<Ball>>)? {
-  claim if result is some((first, earlier)) {
-    retraces(saved.reversals, earlier, current, first) and current.keeps_glue_of(first)
-  }
-
-  claim every original: Game {
-    if original.is_saved_as(saved) and original.ball() == current {
-      result is some((_, earlier)) and earlier == original.earlier
-    }
-  }
-
-  var ball = current, earlier: ProofOnly<List<Ball>> = proof_only([])
-  for left, reversal in reverse saved.reversals {
-    invariant retraces(saved.reversals[left..], earlier, current, ball)
-      and current.keeps_glue_of(ball)
-    invariant every original: Game {
-      if original.is_saved_as(saved) and original.ball() == current {
-        earlier == original.earlier[left..]
-      }
-    }
-
-    ball = try ball.after(reversal)
-    earlier = proof_only([ball] + earlier)
-  }
-
-  (ball, earlier)
 }
