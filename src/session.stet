@@ -1,8 +1,9 @@
-// Answers each of the player's commands with the lines to print.
+// Carries out each of the player's commands, and decides what its answer draws and says. The
+// sentences themselves are in wording.stet.
 import colors { ColorSupport }
-import ./ball { Ball, Color, Swap }
+import ./ball { Ball, Swap }
 import ./commands { Command }
-import ./dealing { BallId, Level }
+import ./dealing { Level }
 import ./diagram
 import ./game { Game }
 import ./play_state { PlayState }
@@ -17,37 +18,6 @@ pub type Session {
   // No command loses a win, makes one worse, takes back a hint or forgets a skipped ball.
   claim every method { @state.record.keeps(old @state.record) }
 
-const help = """
-  Make every face show all five colors: Red, Green, Blue, Yellow and Purple.
-
-  Pick a unit and a second color. The chain through that unit runs from corner
-  to corner for as long as those two colors alternate, and all of it swaps.
-  A glued unit, shown as [12R], never changes, so its chains can't swap.
-  Units 11 to 20 lie on the rim, and appear in both halves of the diagram.
-
-    12 red, or 12r    swap the chain through unit 12, so that 12 becomes red
-    preview 12 red    mark that chain with #, and say what it would do (p 12r)
-    preview 12        list all four chains through unit 12
-    faces             list what each wrong face lacks and repeats
-    hint              suggest a swap that leads toward a solution; from then
-                      on, a win on this ball counts as one with hints
-    undo              take back your last swap (u)
-    restart           go back to the ball as it was dealt
-    new hard 42       start another ball; the level (easy, medium or hard) and
-                      the ball's number are both optional
-    next hard         start the lowest-numbered other ball that isn't in your
-                      record; the level is optional
-    skip              put this ball in your record as skipped, until you solve
-                      it, and start the next; a ball with a win keeps its win
-    record            list your best win for each ball; one without hints beats
-                      any with hints, and otherwise fewer swaps is better
-    show              draw the ball again (an empty line does too)
-    help, quit
-
-  Start with --save FILE to keep your game, your record and which balls are
-  hinted. The same option resumes them. Without it, they last until you quit.
-  """
-
 pub fn Session.new(take state: PlayState, palette: ColorSupport) -> Session {
   Session { state, palette }
 }
@@ -55,8 +25,7 @@ pub fn Session.new(take state: PlayState, palette: ColorSupport) -> Session {
 pub fn Session.greeting(self, is_resumed: Bool) -> Text {
   claim has_diagram(result, @state.game.ball(), [])
 
-  if is_resumed { return @board("Welcome back.") }
-  @board("Make every face show all five colors. Type a unit and a color, or help.")
+  @board(wording.greeting(is_resumed))
 }
 
 pub fn Session.answer(edit self, line: Str) -> Text {
@@ -91,6 +60,89 @@ pub fn Session.answer(edit self, line: Str) -> Text {
   command = commands.parse(line) catch mistake { return mistake.message }
   @run(command)
 }
+
+fn Session.run(edit self, command: Command) -> Text {
+  claim is_reply_to(command, old @state.game, @state.game, result)
+  claim is_effect_of(command, old @state.game, @state.game)
+  claim is_recorded(command, old @state, @state)
+  claim @has_ended == (old @has_ended or command == :quit)
+
+  match command {
+    :swap(swap) => @swap(swap)
+    :preview(swap) => @preview(swap)
+    :preview_all(unit) => wording.preview_all(@state.game.ball(), unit)
+    :hint => @hint()
+    :undo => if @state.game.undo() { @board(wording.undone) } else { wording.nothing_to_undo }
+    :restart => {
+      @state.game.restart()
+      @board(wording.restarted)
+    }
+    :new(level, number) => {
+      @state.game = Game(dealing.choose(level else @state.game.id.level, number))
+      @board(wording.new_ball)
+    }
+    :next(level) => {
+      @deal_next(level)
+      @board(wording.new_ball)
+    }
+    :skip => @skip()
+    :record => wording.record_list(@state.record)
+    :show => @board("")
+    :faces => wording.face_list(@state.game.ball())
+    :help => wording.help
+    :quit => {
+      @has_ended = true
+      wording.goodbye
+    }
+  }
+}
+
+fn Session.deal_next(edit self, level: Level? = none) {
+  current = @state.game.id
+  @state.game = Game(@state.record.next_ball(level else current.level, current))
+}
+
+fn Session.skip(edit self) -> Text {
+  id = @state.game.id
+  @state.record.skip(id)
+  @deal_next()
+  @board(wording.skipped(id))
+}
+
+fn Session.swap(edit self, swap: Swap) -> Text {
+  edit game = @state.game
+  before = game.ball()
+  game.swap(swap) catch reason { return wording.refusal(before, swap, reason) }
+  if game.ball().is_solved() { @state.record.enter(game.id, game.swap_count()) }
+  @board(wording.swapped(before, swap))
+}
+
+fn Session.preview(self, swap: Swap) -> Text {
+  ball = @state.game.ball()
+  news = wording.preview(ball, swap)
+  if ball.refusal(swap) == :same_color { news } else { @board(news, marked: ball.chain(swap)) }
+}
+
+fn Session.hint(edit self) -> Text {
+  hint = @state.game.hint() else return wording.already_solved
+  @state.record.mark_hinted(@state.game.id)
+  ball = @state.game.ball()
+  @board(wording.advice(ball, hint), marked: ball.chain(hint.swap))
+}
+
+// The diagram, with the news and the state of the game below it, where the player is typing.
+fn Session.board(self, news: Str, marked: [Unit] = []) -> Text {
+  claim has_diagram(result, @state.game.ball(), marked)
+
+  picture = diagram.draw(@state.game.ball(), marked, @palette)
+  var lines = List<Text>()
+  if not news.is_empty() { lines.push(news) }
+  lines.push(wording.verdict(@state))
+  lines.push(wording.status(@state.game))
+  "\n{picture.join("\n")}\n\n{lines.join("\n")}"
+}
+
+// The rest of this file defines the terms of the claims above, apart from the code that they check.
 
 // Whether `now` is what the command should make of the game.
 spec fn is_effect_of(command: Command, was: Game, now: Game) -> Bool {
@@ -155,117 +207,4 @@ spec fn has_diagram(reply: Str, ball: Ball, marked: [Unit]) -> Bool {
     diagram.depicts(lines, ball, marked)
       and reply.bytes.starts_with(['\n'] + lines.join("\n") + ['\n'])
   }
-}
-
-fn Session.run(edit self, command: Command) -> Text {
-  claim is_reply_to(command, old @state.game, @state.game, result)
-  claim is_effect_of(command, old @state.game, @state.game)
-  claim is_recorded(command, old @state, @state)
-  claim @has_ended == (old @has_ended or command == :quit)
-
-  match command {
-    :swap(swap) => @swap(swap)
-    :preview(swap) => @preview(swap)
-    :preview_all(unit) => @preview_all(unit)
-    :hint => @hint()
-    :undo => if @state.game.undo() {
-      @board("Took back a swap.")
-    } else {
-      "There's no swap to take back."
-    }
-    :restart => {
-      @state.game.restart()
-      @board("Back to the ball as it was dealt.")
-    }
-    :new(level, number) => @deal(dealing.choose(level else @state.game.id.level, number))
-    :next(level) => @deal(@state.record.next_ball(level else @state.game.id.level, @state.game.id))
-    :skip => @skip()
-    :record => wording.record_list(@state.record)
-    :show => @board("")
-    :faces => @faces()
-    :help => help
-    :quit => {
-      @has_ended = true
-      "Goodbye."
-    }
-  }
-}
-
-fn Session.deal(edit self, id: BallId, preface: Str = "") -> Text {
-  @state.game = Game(id)
-  @board("{preface}Here's a new ball.")
-}
-
-fn Session.skip(edit self) -> Text {
-  id = @state.game.id
-  @state.record.skip(id)
-  @deal(@state.record.next_ball(id.level, id), "Skipped {id.name()}. ")
-}
-
-fn Session.swap(edit self, swap: Swap) -> Text {
-  before = @state.game.ball()
-  @state.game.swap(swap) catch reason { return wording.refusal(before, swap, reason) }
-  if @state.game.ball().is_solved() {
-    @state.record.enter(@state.game.id, @state.game.swap_count())
-  }
-
-  first = before.colors[swap.unit]
-  @board("Swapped {first.name} and {swap.color.name} along {wording.chain(before, swap)}.")
-}
-
-fn Session.preview(self, swap: Swap) -> Text {
-  ball = @state.game.ball()
-  news = wording.preview(ball, swap)
-  if ball.refusal(swap) == :same_color { news } else { @board(news, marked: ball.chain(swap)) }
-}
-
-fn Session.preview_all(self, unit: Unit) -> Text {
-  ball = @state.game.ball()
-  Color.all
-    .filter(color => color != ball.colors[unit])
-    .map(color => "{color.name.pad_start(6)}: {wording.preview(ball, Swap { unit, color })}")
-    .join("\n")
-}
-
-fn Session.hint(edit self) -> Text {
-  hint = @state.game.hint() else return "The ball is already solved."
-  @state.record.mark_hinted(@state.game.id)
-  ball = @state.game.ball()
-  advice = "Try {shape.number_of(hint.swap.unit)} {hint.swap.color.name}."
-  promise = "The ball can be solved in {hint.swaps_left.with_noun("swap", "swaps")} from here."
-  @board("{advice} {promise}\n{wording.preview(ball, hint.swap)}", marked: ball.chain(hint.swap))
-}
-
-fn Session.faces(self) -> Text {
-  ball = @state.game.ball()
-  if ball.is_solved() { return "Every face shows all five colors." }
-  ball.wrong_faces().map(face => wording.face_fault(ball, face)).join("\n")
-}
-
-// The diagram, with the news and the state of the game below it, where the player is typing.
-fn Session.board(self, news: Str, marked: [Unit] = []) -> Text {
-  claim has_diagram(result, @state.game.ball(), marked)
-
-  picture = diagram.draw(@state.game.ball(), marked, @palette)
-  var lines = List<Text>()
-  if not news.is_empty() { lines.push(news) }
-  lines.push(@verdict())
-  lines.push(
-    "Ball {@state.game.id.number}, {@state.game.id.level.name}. Swaps: {@state.game.swap_count()}. Par: {@state.game.id.level.par}."
-  )
-  "\n{picture.join("\n")}\n\n{lines.join("\n")}"
-}
-
-fn Session.verdict(self) -> Text {
-  ball = @state.game.ball()
-  if ball.is_solved() {
-    score = wording.score(
-      @state.game.swap_count(),
-      @state.game.id.level.par,
-      @state.record.hinted.has(@state.game.id),
-    )
-    return "Solved in {score}! Type new for another ball."
-  }
-
-  "Faces still wrong: {wording.face_names(ball.wrong_faces())}."
 }

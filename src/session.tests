@@ -1,4 +1,5 @@
 // These check what the proofs leave out: reading the typed line, and the words around the diagram.
+import ./dealing { BallId }
 import ./save
 import ./shape { Face }
 
