@@ -17,8 +17,8 @@ pub data BallId { level: Level, number: Size }
 
 pub fn BallId.new(level: Level, number: Size) -> BallId { BallId { level, number } }
 
-// As in "easy 2". It's a LogLine so that an error message doesn't put quotes around it.
-pub fn BallId.name(self) -> LogLine { "{@level} {@number}" }
+// As in "easy 2".
+pub fn BallId.name(self) -> Text { "{@level.name} {@number}" }
 
 // The ball with this number, or else a random one, whose number is short enough to type again.
 pub fn choose(level: Level, number: Size?) -> BallId {

@@ -1,6 +1,7 @@
 // Reads the player's commands a line at a time, and prints the answer to each.
 import cli
 import io
+import system
 import terminal
 import ./dealing { BallId, Level }
 import ./play_state { PlayState }
@@ -42,7 +43,7 @@ data GameInProgress { path: Text, id: BallId }
 GameInProgress is Shown {
   fn text(self) -> LogLine {
     advice: LogLine = "Leave out --level and --ball to resume it"
-    "{@path}: it has a game in progress on {@id.name()}. {advice}"
+    "{@path}: it has a game in progress on {system.unquoted_line(@id.name())}. {advice}"
   }
 }
 

@@ -174,10 +174,13 @@ pub fn record_list(record: Record) -> Text {
   ids = record.wins.keys() + record.skipped.keys()
   var text = ""
   for id in ids.sorted_by(ball => (Int(ball.level), ball.number)) {
-    best = record.wins.get(id).map(win => score(win.swaps, id.level.par, win.has_hints))
-    text.add("{id.name()}: {best else "skipped"}\n")
+    match record.wins.get(id) {
+      some(win) => text.add("{id.name()}: {score(win.swaps, id.level.par, win.has_hints)}\n")
+      none => text.add("{id.name()}: skipped\n")
+    }
   }
 
   unaided = record.wins.count((_, win) => not win.has_hints)
-  "{text}Balls solved: {record.wins.size}. Without hints: {unaided}."
+  text.add("Balls solved: {record.wins.size}. Without hints: {unaided}.")
+  text
 }
