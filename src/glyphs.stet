@@ -32,6 +32,8 @@ pub fn format_row(row: [Glyph], is_colored: Bool) -> Text {
   for at, glyph in row[..last + 1] {
     // The line shows just the glyphs so far.
     invariant not ends_in_code(line) and visible(line).size == at
+
+    // Each of them is in its own column.
     invariant every done in 0..at { visible(line)[done] == row[done].byte }
 
     if is_colored and glyph.color != pen {

@@ -148,8 +148,6 @@ pub fn Scramble.restore(saved: SavedScramble) -> Scramble? {
 
   var steps = List<Step>()
   for done, swap in saved.swaps {
-    invariant steps.size == done
-
     invariant every original: Scramble {
       if original.is_saved_as(saved) { steps == original.steps[..done] }
     }

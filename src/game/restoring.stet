@@ -55,14 +55,7 @@ fn restore_hints(saved: SavedGame) -> List<Scramble>? {
   }
 
   var hints = List<Scramble>()
-  for done, hint in saved.hints {
-    invariant every original: Game {
-      if original.is_saved_as(saved) { hints == original.hints[..done] }
-    }
-
-    hints.push(try Scramble.restore(hint))
-  }
-
+  for hint in saved.hints { hints.push(try Scramble.restore(hint)) }
   hints
 }
 
